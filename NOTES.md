@@ -1,0 +1,18 @@
+# Notes
+
+## Open questions
+- The spec gives no sizes for "shallow", "too close" or "small gaps". Those below were chosen for a
+  crayon on a landscape page, and haven't been tried with children.
+- The spec doesn't say how crossings and length combine into a grade. One crossing counts as much as
+  5 cm of noodle.
+
+## What must always hold
+1. Each fork leads to exactly one bowl, and no two forks share a bowl.
+2. Only two strands meet at any crossing, and crossings are more than 1 cm apart.
+3. No crossing is shallow: strands cross at 60° or more.
+4. Strands are never too close to tell apart. Their middles stay 8 mm apart, except as they fan out
+   from a crossing.
+5. Noodles are smooth, and stay clear of the forks, the bowls and the edge of the page.
+6. At every crossing just one strand has a gap, and there are no gaps anywhere else. The key shows
+   the same tangle as the sheet, with each noodle in its own color.
+7. A sheet has the level that was asked for, and a higher level is always a harder sheet.
