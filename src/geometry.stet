@@ -1,0 +1,103 @@
+// Exact geometry on the page. Lengths are whole hundredths of a millimeter, so whether two lines
+// cross never depends on rounding.
+
+pub const mm = 100
+
+pub type Coordinate = Int where 0 <= it <= 300 * mm
+pub data Point { x: Coordinate, y: Coordinate }
+pub data Segment { from: Point, to: Point }
+
+pub fn Point.distance_squared(self, other: Point) -> Int {
+  (@x - other.x) * (@x - other.x) + (@y - other.y) * (@y - other.y)
+}
+
+pub fn Point.is_closer_than(self, distance: Int, other: Point) -> Bool {
+  @distance_squared(other) < distance * distance
+}
+
+fn Segment.dx(self) -> Int { @to.x - @from.x }
+fn Segment.dy(self) -> Int { @to.y - @from.y }
+fn Segment.dot(self, other: Segment) -> Int { @dx() * other.dx() + @dy() * other.dy() }
+fn Segment.cross(self, other: Segment) -> Int { @dx() * other.dy() - @dy() * other.dx() }
+
+// The sign tells which side of the segment's line the point is on. It's 0 on the line itself.
+fn Segment.side(self, point: Point) -> Int { @cross(Segment { from: @from, to: point }) }
+
+fn Segment.line_reaches(self, other: Segment) -> Bool {
+  start = @side(other.from)
+  end = @side(other.to)
+  start <= 0 <= end or end <= 0 <= start
+}
+
+fn Segment.box_overlaps(self, other: Segment) -> Bool {
+  min(@from.x, @to.x) <= max(other.from.x, other.to.x)
+    and min(other.from.x, other.to.x) <= max(@from.x, @to.x)
+    and min(@from.y, @to.y) <= max(other.from.y, other.to.y)
+    and min(other.from.y, other.to.y) <= max(@from.y, @to.y)
+}
+
+// Whether the segments share a point. Touching and overlapping count, as well as crossing.
+pub fn Segment.meets(self, other: Segment) -> Bool {
+  @box_overlaps(other) and @line_reaches(other) and other.line_reaches(self)
+}
+
+// Whether the lines are at 60° or more to each other. A tangent of 7/4 is 60.3°.
+pub fn Segment.is_steep_to(self, other: Segment) -> Bool {
+  @cross(other) != 0 and 4 * @cross(other).abs() >= 7 * @dot(other).abs()
+}
+
+// Whether `next` heads the same way, to within about 8°.
+pub fn Segment.turns_gently_into(self, next: Segment) -> Bool {
+  7 * @cross(next).abs() < @dot(next)
+}
+
+// Whether the point that's s/scale of the way along `a` is also t/scale of the way along `b`.
+pub spec fn share_point(a: Segment, b: Segment, s: Int, t: Int, scale: Int) -> Bool {
+  scale > 0
+    and 0 <= s <= scale
+    and 0 <= t <= scale
+    and a.from.x * (scale - s) + a.to.x * s == b.from.x * (scale - t) + b.to.x * t
+    and a.from.y * (scale - s) + a.to.y * s == b.from.y * (scale - t) + b.to.y * t
+}
+
+// `meets` misses no shared point.
+pub proof fn shared_point_is_found(a: Segment, b: Segment, s: Int, t: Int, scale: Int) {
+  require share_point(a, b, s, t, scale)
+  claim a.meets(b)
+
+  line_reaches_shared_point(a, b, s, t, scale)
+  line_reaches_shared_point(b, a, t, s, scale)
+}
+
+proof fn line_reaches_shared_point(a: Segment, b: Segment, s: Int, t: Int, scale: Int) {
+  require share_point(a, b, s, t, scale)
+  claim a.line_reaches(b)
+
+  // The shared point is on a's line, so b's ends can't both be to one side of it.
+  prove (b.from.x - a.from.x) * (scale - t) + (b.to.x - a.from.x) * t == a.dx() * s
+  prove (b.from.y - a.from.y) * (scale - t) + (b.to.y - a.from.y) * t == a.dy() * s
+  prove a.side(b.from) * (scale - t) + a.side(b.to) * t == 0
+
+  zero_lies_between(a.side(b.from), a.side(b.to), scale - t, t)
+}
+
+proof fn zero_lies_between(start: Int, end: Int, start_weight: Int, end_weight: Int) {
+  require start_weight >= 0, end_weight >= 0, start_weight + end_weight > 0
+  require start * start_weight + end * end_weight == 0
+  claim start <= 0 <= end or end <= 0 <= start
+}
+
+// The cosine of a steep angle is at most that of 60°, which is a half.
+pub proof fn steep_is_60_degrees(a: Segment, b: Segment) {
+  require a.is_steep_to(b)
+  claim 4 * a.dot(b) * a.dot(b) <= a.dot(a) * b.dot(b)
+
+  prove a.dot(a) * b.dot(b) == a.dot(b) * a.dot(b) + a.cross(b) * a.cross(b)
+
+  square_is_thrice(a.cross(b), a.dot(b))
+}
+
+proof fn square_is_thrice(cross: Int, dot: Int) {
+  require 4 * cross.abs() >= 7 * dot.abs()
+  claim cross * cross >= 3 * dot * dot
+}
