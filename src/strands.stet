@@ -26,13 +26,16 @@ pub fn Noodle.segment(self, index: Int) -> Segment {
   Segment { from: @points[index], to: @points[index + 1] }
 }
 
-pub fn steps_of(noodles: [Noodle]) -> List<Step> {
-  // No part of any noodle is left out.
-  claim every row, noodle in noodles {
+pub spec fn lists_all_steps(steps: [Step], noodles: [Noodle]) -> Bool {
+  every row, noodle in noodles {
     every index in 0..noodle.points.size - 1 {
-      result.has(Step { noodle: row, index, segment: noodle.segment(index) })
+      steps.has(Step { noodle: row, index, segment: noodle.segment(index) })
     }
   }
+}
+
+pub fn steps_of(noodles: [Noodle]) -> List<Step> {
+  claim lists_all_steps(result, noodles)
 
   var steps = List<Step>()
   for row, noodle in noodles {

@@ -4,6 +4,8 @@ import ./field
 import ./geometry { Point, Segment, mm }
 import ./strands { Crossing, Noodle, Step, find_crossings, steps_of }
 
+part proofs/tangle
+
 // Steps are this long, give or take a twentieth, which is short enough to look like a curve.
 pub const step_length = 1 * mm
 
@@ -16,13 +18,18 @@ pub const crossing_spacing = 13 * mm
 
 pub type Flaw = misjoined | off_field | kinked | shallow | bunched | grazing
 
-pub type Tangle { pub readonly noodles: List<Noodle>, pub readonly crossings: List<Crossing> }
+pub type Tangle {
+  pub readonly noodles: List<Noodle>,
+  pub readonly steps: List<Step>,
+  pub readonly crossings: List<Crossing>,
+}
   claim are_joined(@noodles)
   claim @noodles.all(noodle => is_on_field(noodle) and is_smooth(noodle))
-  claim @crossings == find_crossings(steps_of(@noodles))
+  claim strands.lists_all_steps(@steps, @noodles)
+  claim strands.lists_all_crossings(@crossings, @steps)
   claim @crossings.all(crossing => crossing.is_steep())
   claim are_spaced(@crossings)
-  claim are_clear(steps_of(@noodles), @crossings)
+  claim are_clear(@steps, @crossings)
 
 pub fn inspect(take noodles: List<Noodle>) -> Tangle {
   claim if succeeds { result.noodles == old noodles }
@@ -37,7 +44,7 @@ pub fn inspect(take noodles: List<Noodle>) -> Tangle {
   if not are_spaced(crossings) { fail Flaw.bunched }
   if not are_clear(steps, crossings) { fail Flaw.grazing }
 
-  Tangle { noodles, crossings }
+  Tangle { noodles, steps, crossings }
 }
 
 // Whether each noodle runs from its own fork to a bowl that no other noodle has.

@@ -1,0 +1,70 @@
+// What must never happen on a sheet, put in terms of the noodles' points and not of the checks.
+part of tangle
+
+// The noodles end at different places, and each of those is a bowl.
+pub proof fn no_bowl_is_shared(tangle: Tangle, a: Size, b: Size) {
+  require a < b < tangle.noodles.size
+  claim tangle.noodles[a].points.last() is some(end) and end.x == field.right
+  claim tangle.noodles[a].points.last() != tangle.noodles[b].points.last()
+}
+
+// Whether this really is a step of one of the noodles.
+pub spec fn is_step(tangle: Tangle, step: Step) -> Bool {
+  step.noodle < tangle.noodles.size
+    and step.index + 1 < tangle.noodles[step.noodle].points.size
+    and step.segment.from == tangle.noodles[step.noodle].points[step.index]
+    and step.segment.to == tangle.noodles[step.noodle].points[step.index + 1]
+}
+
+proof fn step_is_listed(tangle: Tangle, step: Step) {
+  require is_step(tangle, step)
+  claim tangle.steps.has(step)
+
+  prove step.segment == tangle.noodles[step.noodle].segment(step.index)
+}
+
+// Wherever two strands have a point in common, that's a listed crossing, and it isn't shallow.
+pub proof fn no_contact_is_shallow(tangle: Tangle, a: Step, b: Step, s: Int, t: Int, scale: Int) {
+  require is_step(tangle, a), is_step(tangle, b), a.is_well_before(b)
+  require geometry.share_point(a.segment, b.segment, s, t, scale)
+  claim tangle.crossings.has(Crossing { first: a, second: b })
+  claim a.segment.is_steep_to(b.segment)
+
+  step_is_listed(tangle, a)
+  step_is_listed(tangle, b)
+  geometry.shared_point_is_found(a.segment, b.segment, s, t, scale)
+}
+
+// Where two strands cross, no third one meets the first of them within that step.
+pub proof fn no_three_strands_meet(tangle: Tangle, a: Step, b: Step, c: Step) {
+  require is_step(tangle, a), is_step(tangle, b), is_step(tangle, c)
+  require a.is_well_before(b), b.is_well_before(c)
+  claim not (a.segment.meets(b.segment) and a.segment.meets(c.segment))
+
+  step_is_listed(tangle, a)
+  step_is_listed(tangle, b)
+  step_is_listed(tangle, c)
+  if a.segment.meets(b.segment) and a.segment.meets(c.segment) {
+    // These would be two crossings in one place, which `are_spaced` rules out.
+    prove tangle.crossings.has(Crossing { first: a, second: b })
+    prove tangle.crossings.has(Crossing { first: a, second: c })
+  }
+}
+
+spec fn is_within(count: Int, a: Step, b: Step) -> Bool {
+  a.noodle == b.noodle and -count <= a.index - b.index <= count
+}
+
+// Two points are 8 mm apart, unless they're a short way along one strand, or they're on the two
+// strands of a crossing and a short way from it.
+pub proof fn no_strands_run_together(tangle: Tangle, a: Step, b: Step) {
+  require is_step(tangle, a), is_step(tangle, b), a.is_well_before(b)
+  require a.segment.from.distance_squared(b.segment.from) < 800 * 800
+  claim is_within(21, a, b) or any crossing in tangle.crossings {
+    is_within(21, a, crossing.first) and is_within(21, b, crossing.second)
+  }
+
+  step_is_listed(tangle, a)
+  step_is_listed(tangle, b)
+  prove not do_graze(a, b, tangle.crossings)
+}
