@@ -1,0 +1,49 @@
+// Curves as lists of points in millimeters, for shaping and drawing, which needn't be exact.
+import vectors { Vec2, vec2 }
+import ./geometry { Point, mm }
+
+pub type Vector = Vec2<F64>
+
+pub fn millimeters(length: Int) -> F64 { F64(length) / F64(mm) }
+
+pub fn from_point(point: Point) -> Vector { vec2(millimeters(point.x), millimeters(point.y)) }
+
+// The point at a position, which counts segments: 2.5 is halfway from point 2 to point 3.
+pub fn point_at(curve: [Vector], position: F64) -> Vector {
+  index = segment_at(curve, position)
+  curve[index].mix(curve[index + 1], position - F64(index))
+}
+
+pub fn heading_at(curve: [Vector], position: F64) -> Vector {
+  index = segment_at(curve, position)
+  (curve[index + 1] - curve[index]).normalize_or_zero()
+}
+
+// The very end of a curve belongs to its last segment.
+fn segment_at(curve: [Vector], position: F64) -> Int {
+  index = position.floor().to_int(0, curve.size - 1) else panic("a position is on its curve")
+  min(index, curve.size - 2)
+}
+
+// The part of a curve between two positions.
+pub fn between(curve: [Vector], start: F64, end: F64) -> List<Vector> {
+  var points: List<Vector> = [point_at(curve, start)]
+  for index, point in curve {
+    if start < F64(index) < end { points.push(point) }
+  }
+
+  points.push(point_at(curve, end))
+  points
+}
+
+// The distance from a point to the nearest part of a curve.
+pub fn distance_to(curve: [Vector], point: Vector) -> F64 {
+  var nearest = F64.infinity()
+  for i in 1..curve.size {
+    along = curve[i] - curve[i - 1]
+    share = ((point - curve[i - 1]).dot(along) / along.length_squared()).clamp(0.0, 1.0)
+    nearest = min(nearest, (point - curve[i - 1] - along * share).length())
+  }
+
+  nearest
+}

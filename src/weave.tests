@@ -1,0 +1,27 @@
+import ./samples { above_straight, lane_change, swap_at }
+
+test "a noodle that crosses nothing is in one piece" {
+  straight = tangle.inspect(above_straight([]))
+  expect stretches(straight, 0) == [straight.noodles[0].points.map(curve.from_point)]
+}
+
+fn gap_width(degrees: F64) -> F64 {
+  swapped = tangle.inspect(swap_at(degrees / 2.0))
+  expect stretches(swapped, 0).size == 1
+  [before, after] = stretches(swapped, 1) else panic("the lower noodle has one gap")
+  (after[0] - before[before.size - 1]).length()
+}
+
+test "a gap clears the strand on top, and is wider where they slant" {
+  expect 5.8 <= gap_width(90.0) <= 6.0
+
+  // That's 5.8 / sin 62° + 4 / tan 62°.
+  expect 8.6 <= gap_width(62.0) <= 8.9
+}
+
+test "noodles go over and under by turns" {
+  dip = lane_change(20, 90.0, 100.0) + lane_change(20, -90.0, 100.0)
+  woven = tangle.inspect(above_straight(dip))
+  expect woven.crossings.map(crossing => layers(woven, crossing).0.noodle) == [0, 1]
+  expect stretches(woven, 0).size == 2 and stretches(woven, 1).size == 2
+}
