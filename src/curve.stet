@@ -47,3 +47,52 @@ pub fn distance_to(curve: [Vector], point: Vector) -> F64 {
 
   nearest
 }
+
+pub fn length(curve: [Vector]) -> F64 {
+  var total = 0.0
+  for i in 1..curve.size { total += (curve[i] - curve[i - 1]).length() }
+  total
+}
+
+// Cuts off every corner, which makes a polygon rounder each time (Chaikin's method).
+pub fn round_corners(curve: [Vector]) -> List<Vector> {
+  var points: List<Vector> = [curve[0]]
+  for i in 1..curve.size {
+    points.push(curve[i - 1].mix(curve[i], 0.25))
+    points.push(curve[i - 1].mix(curve[i], 0.75))
+  }
+
+  points.push(curve[curve.size - 1])
+  points
+}
+
+// Returns the same curve with the same ends, through points that are about `spacing` apart.
+pub fn respace(curve: [Vector], spacing: F64) -> List<Vector> {
+  total = length(curve)
+  count = (total / spacing).round().to_int() else panic("a curve's length is finite")
+  var points: List<Vector> = [curve[0]], passed = 0.0
+  for index in 0..curve.size - 1 {
+    side = (curve[index + 1] - curve[index]).length()
+    while points.size < count {
+      ahead = total * F64(points.size) / F64(count) - passed
+      if ahead >= side { break }
+      points.push(spline_point(curve, index, ahead / side))
+    }
+
+    passed += side
+  }
+
+  points.push(curve[curve.size - 1])
+  points
+}
+
+// A Catmull-Rom spline. Points on the straight sides would shrink a loop each time it's respaced.
+fn spline_point(curve: [Vector], index: Int, share: F64) -> Vector {
+  from = curve[index]
+  to = curve[index + 1]
+  side = to - from
+  leaving = if index > 0 { (to - curve[index - 1]) / 2.0 } else { side }
+  arriving = if index + 2 < curve.size { (curve[index + 2] - from) / 2.0 } else { side }
+  rest = 1.0 - share
+  from + side * share + ((leaving - side) * rest - (arriving - side) * share) * (share * rest)
+}
