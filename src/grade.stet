@@ -10,7 +10,7 @@ pub type Level = Int where easiest <= it <= hardest
 const centimeters_per_crossing = 5
 
 // The lowest score of each level.
-const thresholds = [0, 72, 98, 124, 158, 198, 240, 285, 335, 385]
+const thresholds = [0, 72, 98, 123, 152, 186, 222, 258, 295, 333]
 
 pub data Grade { crossings: u32, centimeters: u32 }
 

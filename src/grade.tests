@@ -7,8 +7,8 @@ test level_of {
   1, 66      => 1
   1, 67      => 2
   2, 66      => 2
-  30, 234    => 9
-  30, 235    => 10
+  30, 182    => 9
+  30, 183    => 10
   9999, 9999 => 10
 }
 

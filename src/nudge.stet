@@ -11,11 +11,11 @@ import ./tangle { Tangle }
 pub data Draft { noodles: List<List<Vector>>, bowls: List<Int> }
 
 // A draft is inspected after each batch of nudges, and discarded after the last.
-const nudges_per_batch = 40
-const batches = 4
+const nudges_per_batch = 100
+const batches = 3
 
 // In millimeters. Like the survey's, these are more generous than the inspection's.
-pub const wanted_radius = 12.0
+pub const wanted_radius = 13.0
 const wanted_margin = 4.0
 
 // The most that other strands may push a bead in one nudge, so that it can't jump over one.
@@ -60,7 +60,7 @@ fn nudge(edit noodles: List<List<Vector>>) {
       beads[i] += push * (longest_push / max(push.length(), longest_push))
     }
 
-    for _ in 0..3 { smooth(edit beads) }
+    for _ in 0..8 { smooth(edit beads) }
     beads = curve.respace(beads, bead_spacing)
     level_ends(edit beads)
   }

@@ -6,8 +6,8 @@ import ./curve { Vector }
 
 // All in millimeters.
 pub const bead_spacing = 4.0
-const wanted_clearance = 11.0
-pub const wanted_crossing_spacing = 17.0
+const wanted_clearance = 12.0
+pub const wanted_crossing_spacing = 22.0
 
 // How far strands should part for each millimeter of the walk between them. This is the sine of
 // half the angle at a crossing, so it asks for 80°.

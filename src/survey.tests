@@ -19,13 +19,13 @@ test "a shallow crossing grazes" {
 }
 
 test "parallel strands graze only when they're close" {
-  expect Survey.of([strand(100.0, 90.0, 0.0), strand(100.0, 102.0, 0.0)]).grazes.is_empty()
+  expect Survey.of([strand(100.0, 90.0, 0.0), strand(100.0, 103.0, 0.0)]).grazes.is_empty()
   close = Survey.of([strand(100.0, 90.0, 0.0), strand(100.0, 97.0, 0.0)])
-  expect close.junctions.is_empty() and close.grazes.map(found => found.shortfall).max() == 4.0
+  expect close.junctions.is_empty() and close.grazes.map(found => found.shortfall).max() == 5.0
 }
 
 test "crossings bunch only when they're close" {
   base = [strand(100.0, 90.0, 0.0), strand(100.0, 90.0, 90.0)]
-  expect Survey.of(base + [strand(113.0, 90.0, 90.0)]).bunches.size == 1
-  expect Survey.of(base + [strand(118.0, 90.0, 90.0)]).bunches.is_empty()
+  expect Survey.of(base + [strand(121.0, 90.0, 90.0)]).bunches.size == 1
+  expect Survey.of(base + [strand(123.0, 90.0, 90.0)]).bunches.is_empty()
 }

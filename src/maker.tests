@@ -1,0 +1,19 @@
+import ./samples
+
+test "a seed always gives the same tangle, and another seed gives another" {
+  expect make(2, 5).noodles == make(2, 5).noodles
+  expect make(2, 5).noodles != make(2, 6).noodles
+}
+
+test "a noodle that crosses no other is a loner" {
+  expect has_no_loner(tangle.inspect(samples.swap_at(45.0)))
+  expect not has_no_loner(tangle.inspect(samples.above_straight([])))
+}
+
+test "every level can be made" {
+  set_time_limit(120s)
+  level = each(1..=10)
+  puzzle = make(level, 0)
+  expect Grade.of(puzzle).level() == level
+  expect puzzle.noodles.size == [2, 3, 3, 3, 4, 4, 5, 5, 6, 6][level - 1]
+}
