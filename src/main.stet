@@ -13,7 +13,8 @@ data Options {
 }
 
 type Command =
-  | sheet(SheetOptions)  // make one sheet, or its key
+  | sheet(SheetOptions)                  // make one sheet, or its key
+  | pack(folder: cli.File, PackOptions)  // save a sheet and a key for each level
 
 data SheetOptions {
   level: Level = 3,  // from 1, the easiest, to 10
@@ -21,8 +22,14 @@ data SheetOptions {
   out: cli.File?,    // save it here, and don't print it
 }
 
+data PackOptions {
+  from: Level = grade.easiest,  // the first level
+  to: Level = grade.hardest,    // the last level
+} where from <= to, "--from is above --to"
+
 Options is cli.Cli { paper as "--paper", command as "COMMAND" }
 SheetOptions is cli.Cli { out as "-o --out" }
+PackOptions is cli.Cli
 
 type Seed = Int where it >= 0
 
@@ -35,6 +42,27 @@ fn make_sheet(options: SheetOptions, seed: Seed, paper: Paper) {
   io.save_or_print(options.out?.path(), add => add(page))
 }
 
+// The seed is in each name, so a second pack in the same folder can't part a sheet from its key.
+fn make_pack(folder: Path, options: PackOptions, seed: Seed, paper: Paper) {
+  io.make_folders(folder)
+  for level in options.from..=options.to {
+    puzzle = maker.make(level, seed)
+    for side in Side.all {
+      name = "{side.name}-{seed}-{level.zero_pad(2)}.svg"
+      io.save("{folder}/{name}", picture.draw(puzzle, seed, side, paper))
+    }
+
+    Console.print(picture.caption(puzzle, seed))
+  }
+}
+
+fn run(options: Options, seed: Seed) {
+  match options.command {
+    :sheet(sheet) => make_sheet(sheet, seed, options.paper)
+    :pack(folder, pack) => make_pack(folder.path(), pack, seed, options.paper)
+  }
+}
+
 fn main() -> u8 {
   options = cli.read<Options>("noodle") catch e { return cli.report(e) }
 
@@ -44,9 +72,7 @@ fn main() -> u8 {
   }
 
   seed = options.seed else Random.below(random_seeds)
-  match options.command {
-    :sheet(sheet) => make_sheet(sheet, seed, options.paper)
-  } catch e {
+  run(options, seed) catch e {
     return match e {
       maker.NoTangleFound(missing) => io.report(
         1,

@@ -1,5 +1,5 @@
 // These tests run the real main on a simulated machine.
-import server/scenarios { CommandResult, read_file, run_command }
+import server/scenarios { CommandResult, check_concurrent, read_file, run_command }
 
 fn with_tool(scene: fn()) { scenarios.run(main, autostart: false, scene) }
 
@@ -31,6 +31,8 @@ test "a wrong command line exits with 2, and prints no picture" with scenarios {
     "sheet --seed -1",
     "sheet --paper a3",
     "sheet --key",
+    "pack",
+    "pack week --from 3 --to 2",
   )
   with_tool(() => {
     outcome = run_command(arguments)
@@ -43,4 +45,23 @@ test "a file that can't be saved exits with 3" with scenarios {
     expect run_command("sheet --level 1 -o none/a.svg")
       == CommandResult { exit_code: 3, stderr: "noodle: \"none/a.svg\": no such file or folder\n" }
   })
+}
+
+test "a pack has the same sheets and keys as the sheet command" with scenarios {
+  with_tool(() => {
+    captions = [2, 3].map(level => picture.caption(maker.make(level, 9), 9) + "\n")
+    expect run_command("pack class/week --from 2 --to 3 --seed 9")
+      == CommandResult { stdout: captions.join("") }
+    for level in 2..=3 {
+      expect read_file("class/week/sheet-9-0{level}.svg") == page(level, 9, :sheet)
+      expect read_file("class/week/key-9-0{level}.svg") == page(level, 9, :key)
+    }
+
+    expect read_file("class/week/sheet-9-01.svg") is none
+    expect read_file("class/week/sheet-9-04.svg") is none
+  })
+}
+
+test "two packs can be made in one folder at the same time" with scenarios {
+  with_tool(() => check_concurrent("pack week --to 1 --seed 1", "pack week --to 1 --seed 2"))
 }

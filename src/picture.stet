@@ -75,8 +75,20 @@ fn number(value: F64) -> Text { value.to_fixed(2).without_trailing_zeros() }
 
 fn pair(point: Vector) -> Text { "{number(point.x)},{number(point.y)}" }
 
-fn draw_heading(puzzle: Tangle, seed: Int, side: Side) -> Html {
+// The line at the foot of the page.
+pub fn caption(puzzle: Tangle, seed: Int) -> Text {
   measured = Grade.of(puzzle)
+  facts: List<Text> = [
+    "Level {measured.level()} of {grade.hardest}",
+    Int(measured.crossings).with_noun("crossing", "crossings"),
+    "{measured.centimeters} cm of noodle",
+    "score {measured.score()}",
+    "seed {seed}",
+  ]
+  facts.join(" · ")
+}
+
+fn draw_heading(puzzle: Tangle, seed: Int, side: Side) -> Html {
   answers = List.filled_by(puzzle.noodles.size, row => {
     "{row + 1}–{bowl_letters[puzzle.noodles[row].bowl]}"
   })
@@ -86,12 +98,11 @@ fn draw_heading(puzzle: Tangle, seed: Int, side: Side) -> Html {
     :key => ("Answer key", answers.join(", "))
   }
 
-  crossings = Int(measured.crossings).with_noun("crossing", "crossings")
   """
     <text x="12" y="19" font-size="8" font-weight="bold">Follow Your Own Noodle</text>
     <text x="12" y="26.5" font-size="4.5">{instruction}</text>
     <text x="267" y="19" font-size="5.5" text-anchor="end">{corner}</text>
-    <text x="12" y="200" font-size="3.2">Level {measured.level()} of {grade.hardest} · {crossings} · {measured.centimeters} cm of noodle · score {measured.score()} · seed {seed}</text>
+    <text x="12" y="200" font-size="3.2">{caption(puzzle, seed)}</text>
 
     """
 }

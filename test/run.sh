@@ -8,3 +8,10 @@ cmp printed.svg saved.svg
 grep -q 'Level 10 of 10' saved.svg
 
 "$PROGRAM" --help | grep -q usage
+
+# A whole pack, with the largest seed. Each sheet's score is above the last one's.
+"$PROGRAM" pack week --seed 9223372036854775807 > captions
+[ "$(ls week | wc -l)" -eq 20 ]
+sed 's/.*score \([0-9]*\).*/\1/' captions > scores
+[ "$(wc -l < scores)" -eq 10 ]
+sort -c -n -u scores
