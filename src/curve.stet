@@ -25,11 +25,12 @@ fn segment_at(curve: [Vector], position: F64) -> Int {
   min(index, curve.size - 2)
 }
 
-// The part of a curve between two positions.
+// The part of a curve between two positions. It skips a point that's just inside an end, since the
+// sliver between them would point anywhere once it's rounded, and skew the end of a wide line.
 pub fn between(curve: [Vector], start: F64, end: F64) -> List<Vector> {
   var points: List<Vector> = [point_at(curve, start)]
   for index, point in curve {
-    if start < F64(index) < end { points.push(point) }
+    if start + 0.5 <= F64(index) <= end - 0.5 { points.push(point) }
   }
 
   points.push(point_at(curve, end))

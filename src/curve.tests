@@ -24,3 +24,8 @@ test "respacing an arc keeps it round, and makes its steps even" {
   expect fine[4..57].all(point => (point.length() - 12.0).abs() < 0.01)
   expect every i in 1..fine.size { ((fine[i] - fine[i - 1]).length() - 1.0).abs() < 0.02 }
 }
+
+test "a part of a curve has no sliver at either end" {
+  expect between(corner, 0.99, 2.0).size == 2
+  expect between(corner, 0.0, 1.01).size == 2
+}

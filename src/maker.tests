@@ -1,3 +1,5 @@
+import ./audit
+import ./picture
 import ./samples
 
 test "a seed always gives the same tangle, and another seed gives another" {
@@ -10,10 +12,23 @@ test "a noodle that crosses no other is a loner" {
   expect not has_no_loner(tangle.inspect(samples.above_straight([])))
 }
 
-test "every level can be made" {
+fn check_drawing(puzzle: Tangle) {
+  audit.check_pages(
+    picture.draw(puzzle, 0, :sheet, :letter),
+    picture.draw(puzzle, 0, :key, :letter),
+  )
+}
+
+test "every level can be made, and its drawing keeps the rules" {
   set_time_limit(120s)
   level = each(1..=10)
   puzzle = make(level, 0)
   expect Grade.of(puzzle).level() == level
   expect puzzle.noodles.size == [2, 3, 3, 3, 4, 4, 5, 5, 6, 6][level - 1]
+  check_drawing(puzzle)
+}
+
+test "any seed gives a drawing that keeps the rules" (level: Level, seed: Int) {
+  set_time_limit(120s)
+  check_drawing(make(level, seed))
 }
