@@ -107,15 +107,15 @@ fn draw_heading(puzzle: Tangle, seed: Int, side: Side) -> Html {
     """
 }
 
-// The fork points right, with a few turns of its noodle wound around the tines.
+// The fork points right, and has its number on the end of its handle.
 fn draw_fork(row: Int, rows: field.Rows, color: Str) -> Html {
   place = pair(curve.from_point(field.fork(row, rows)))
   """
     <g class="fork" transform="translate({place})" stroke="{ink}">
-    <path fill="#e8ebee" d="M-33,-2.2 L-23,-1.3 C-20,-1.3 -20,-5.5 -16,-5.5 H-3.5 a0.8,0.8 0 0 1 0,1.6 H-14 v1.53 H-3.5 a0.8,0.8 0 0 1 0,1.6 H-14 v1.54 H-3.5 a0.8,0.8 0 0 1 0,1.6 H-14 v1.53 H-3.5 a0.8,0.8 0 0 1 0,1.6 H-16 C-20,5.5 -20,1.3 -23,1.3 L-33,2.2 Z"/>
-    <circle cx="-33" r="4.6" fill="{color}"/>
-    <circle cx="-33" r="3.4" fill="#ffffff" stroke="none"/>
-    <text x="-33" y="1.9" font-size="5.4" text-anchor="middle" stroke="none">{row + 1}</text>
+    <path fill="#e8ebee" d="M-34,-2.2 L-26,-1.3 C-23.5,-1.3 -24,-5.5 -19.5,-5.5 H-2.5 a1,1 0 0 1 0,2 H-17 a1.25,1.25 0 0 0 0,2.5 H-2.5 a1,1 0 0 1 0,2 H-17 a1.25,1.25 0 0 0 0,2.5 H-2.5 a1,1 0 0 1 0,2 H-19.5 C-24,5.5 -23.5,1.3 -26,1.3 L-34,2.2 Z"/>
+    <circle cx="-34" r="4.6" fill="{color}"/>
+    <circle cx="-34" r="3.4" fill="#ffffff" stroke="none"/>
+    <text x="-34" y="1.9" font-size="5.4" text-anchor="middle" stroke="none">{row + 1}</text>
     </g>
 
     """
@@ -143,7 +143,8 @@ fn tail(end: Vector) -> List<Vector> {
   })
 }
 
-// Each stretch is a dark line with a thinner, colored one on top, so its ends are left open.
+// Each stretch is a dark line with a thinner, colored one on top, so its ends are left open. The
+// two rounded bars are turns of the noodle around the fork's tines.
 fn draw_noodle(puzzle: Tangle, row: Int, color: Str) -> Html {
   rows = puzzle.noodles.size
   start = curve.from_point(field.fork(row, rows))
@@ -158,8 +159,8 @@ fn draw_noodle(puzzle: Tangle, row: Int, color: Str) -> Html {
     <path d="{path}" stroke="{ink}" stroke-width="{number(weave.noodle_width)}"/>
     <path d="{path}" stroke="{color}" stroke-width="{number(weave.noodle_width - 2.0 * outline_width)}"/>
     <g transform="translate({pair(start)}) skewX(-10)" stroke="{ink}" fill="{color}">
-    <rect x="-13.4" y="-7" width="3.2" height="14" rx="1.6"/>
-    <rect x="-10.2" y="-7.4" width="3.2" height="14.8" rx="1.6"/>
+    <rect x="-12.4" y="-7" width="3.2" height="14" rx="1.6"/>
+    <rect x="-9.2" y="-7.4" width="3.2" height="14.8" rx="1.6"/>
     </g>
     </g>
 
