@@ -16,3 +16,16 @@
 6. At every crossing just one strand has a gap, and there are no gaps anywhere else. The key shows
    the same tangle as the sheet, with each noodle in its own color.
 7. A sheet has the level that was asked for, and a higher level is always a harder sheet.
+
+## Other rules
+- A noodle may loop over itself. That counts as a crossing, and keeps the same rules.
+- Every noodle crosses at least one other, and goes over and under by turns.
+- A fork may lead to the bowl straight across from it, so that ruling that one out is no shortcut.
+- The level sets the number of noodles: 2 at level 1, 3 at levels 2 to 4, 4 at 5 and 6, 5 at 7 and 8,
+  and 6 at 9 and 10. The default level is 3.
+- The paper size doesn't change the puzzle, and `pack` and `sheet` give the same one for a level and
+  a seed.
+- `sheet --key` is refused without `--seed`, since it would be the key to a sheet that nobody has.
+- A pack's files are `sheet-SEED-LEVEL.svg` and `key-SEED-LEVEL.svg`, so packs can share a folder. A
+  file of the same name is replaced.
+- The maker gives up after 200 discarded drafts, and never hands out a tangle that breaks a rule.
