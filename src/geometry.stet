@@ -74,8 +74,6 @@ proof fn line_reaches_shared_point(a: Segment, b: Segment, s: Int, t: Int, scale
   claim a.line_reaches(b)
 
   // The shared point is on a's line, so b's ends can't both be to one side of it.
-  prove (b.from.x - a.from.x) * (scale - t) + (b.to.x - a.from.x) * t == a.dx() * s
-  prove (b.from.y - a.from.y) * (scale - t) + (b.to.y - a.from.y) * t == a.dy() * s
   prove a.side(b.from) * (scale - t) + a.side(b.to) * t == 0
 
   zero_lies_between(a.side(b.from), a.side(b.to), scale - t, t)
@@ -92,6 +90,7 @@ pub proof fn steep_is_60_degrees(a: Segment, b: Segment) {
   require a.is_steep_to(b)
   claim 4 * a.dot(b) * a.dot(b) <= a.dot(a) * b.dot(b)
 
+  // Lagrange's identity, which is cos² + sin² = 1.
   prove a.dot(a) * b.dot(b) == a.dot(b) * a.dot(b) + a.cross(b) * a.cross(b)
 
   square_is_thrice(a.cross(b), a.dot(b))

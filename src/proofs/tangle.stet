@@ -19,8 +19,6 @@ pub spec fn is_step(tangle: Tangle, step: Step) -> Bool {
 proof fn step_is_listed(tangle: Tangle, step: Step) {
   require is_step(tangle, step)
   claim tangle.steps.has(step)
-
-  prove step.segment == tangle.noodles[step.noodle].segment(step.index)
 }
 
 // Wherever two strands have a point in common, that's a listed crossing, and it isn't shallow.
