@@ -1,6 +1,7 @@
 // Reads a finished SVG as a child would, and checks the rules of NOTES.md on what's drawn there.
 // It shares no code or constants with the program. All lengths are in millimeters.
 import vectors { Vec2, vec2 }
+import ./svg { Element }
 
 type Spot = Vec2<F64>
 
@@ -18,17 +19,14 @@ fn spot(pair: Str) -> Spot {
   vec2(x, y)
 }
 
-// The text that follows the start of each group of this class.
-fn groups(page: Str, class: Str) -> List<Text> {
-  copy page.split_text("<g class=\"{class}\"").map(part => "{part}")[1..]
+// Where a fork or a bowl is.
+fn place_of(group: Element) -> Spot {
+  spot(group.get("transform").trim_prefix("translate(").trim_suffix(")"))
 }
 
-fn places(page: Str, class: Str) -> List<Spot> {
-  groups(page, class).map(group => spot(inside(group, "translate(", ")")))
-}
-
-fn pieces_of(group: Str, noodle: Int) -> List<Piece> {
-  words = inside(group, " d=\"M", "\"").words().list()
+fn pieces_of(group: Element, noodle: Int) -> List<Piece> {
+  outline = group.children[0].get("d")
+  words = outline.words().list()
   List.filled_by(words.size - 1, order => Piece {
     noodle,
     order,
@@ -59,29 +57,85 @@ fn Piece.corners(self) -> [Spot; 4] {
   [@from + side, @from - side, @to + side, @to - side]
 }
 
-// Traces each noodle from its fork to its bowl, and compares that with the key.
-fn check_answers(noodles: [List<Piece>], key: Str) {
-  forks = places(key, "fork")
-  bowls = places(key, "bowl")
-  expect forks.size == noodles.size and bowls.size == noodles.size
+// A fork's number or a bowl's letter, which is dark on a white disk and has nothing over it.
+fn label_of(dish: Element) -> Text {
+  [.., disk, label] = dish.children else panic("a dish has no label")
+  expect dish.named("text") == [label]
+  expect label.get("fill") == "#33291f" and disk.get("fill") == "#ffffff"
+  expect label.number("x") == disk.number("cx")
+  label.text
+}
 
-  var reached = Set<Int>(), colors = Set<Text>(), answers = List<Text>()
+// The forks or the bowls, from the top of the page down.
+fn dishes(page: Element, class: Str) -> List<Element> {
+  page.groups(class).sorted_by(dish => place_of(dish).y)
+}
+
+// The first path of a noodle is its outline, and the second has its color.
+fn color_of(noodle: Element) -> Text { noodle.children[1].get("stroke") }
+
+// The colors that fill a group's shapes, other than those of the ink, the paper and a fork's steel.
+fn colors_in(group: Element) -> Set<Text> {
+  fills = group.children.map(shape => shape.get("fill"))
+  Set.of(fills.filter(fill => not ["none", "#33291f", "#ffffff", "#e8ebee"].has(fill)))
+}
+
+// Traces each noodle from its fork to its bowl, and compares the labels there with the key's
+// answers.
+fn check_answers(noodles: [List<Piece>], key: Element) {
+  forks = dishes(key, "fork")
+  bowls = dishes(key, "bowl")
+  expect forks.map(label_of).join("") == "123456"[..noodles.size]
+  expect bowls.map(label_of).join("") == "ABCDEF"[..noodles.size]
+
+  var reached = Set<Text>(), colors = Set<Text>(), answers = List<Text>()
   for row, pieces in noodles {
-    expect (pieces[0].from - forks[row] - vec2(-8.0, 0.0)).length() < 0.1
+    expect (pieces[0].from - place_of(forks[row]) - vec2(-8.0, 0.0)).length() < 0.1
     end = pieces[pieces.size - 1].to
-    bowl = bowls.find_where(place => (end - place - vec2(16.0, 5.0)).length() < 1.0)
+    bowl = bowls.first_where(bowl => (end - place_of(bowl) - vec2(16.0, 5.0)).length() < 1.0)
       else panic("a noodle ends in no bowl")
-    reached.add(bowl)
-    answers.push("{row + 1}–{Char(u8(65 + bowl))}")
+    reached.add(label_of(bowl))
+    answers.push("{label_of(forks[row])}–{label_of(bowl)}")
 
-    // The first path of a noodle is its outline, and the second has its color.
-    color = "{inside(groups(key, "noodle")[row].cut_text("/>").1 else "", "stroke=\"", "\"")}"
-    colors.add(color)
-    expect inside(groups(key, "bowl")[bowl], "fill=\"", "\"") == color
+    noodle = key.groups("noodle")[row]
+    colors.add(color_of(noodle))
+    for part in [forks[row], noodle, bowl] { expect colors_in(part).keys() == [color_of(noodle)] }
   }
 
   expect reached.size == noodles.size and colors.size == noodles.size
-  expect key.contains(">{answers.join(", ")}<")
+  expect key.named("text")[1].text == answers.join(", ")
+}
+
+// The paint of an element and of all that's in it.
+fn paints(element: Element) -> List<Text> {
+  own = ["fill", "stroke", "stroke-width"].filter_map(paint => element.attributes.get(paint))
+  own + element.children.flat_map(paints)
+}
+
+fn without_colors(element: Element) -> Element {
+  var plain = Element { ..element, children: element.children.map(without_colors) }
+  plain.attributes.retain(
+    (name, value) => not (name is "fill" | "stroke" and value.starts_with("#"))
+  )
+  plain
+}
+
+// The sheet is the key with other words at the top, and with no color that gives an answer away.
+fn check_sheet(sheet: Element, key: Element) {
+  expect sheet.attributes == key.attributes
+  expect sheet.named("g").map(without_colors) == key.named("g").map(without_colors)
+  for class in ["fork", "noodle", "bowl"] {
+    groups = sheet.groups(class)
+    expect groups.all(group => paints(group) == paints(groups[0]))
+  }
+
+  for dish in sheet.groups("fork") + sheet.groups("bowl") { expect label_of(dish).size == 1 }
+  expect sheet.named("text").map(line => line.text) == [
+    "Follow Your Own Noodle",
+    "Trace each noodle from its fork to its bowl.",
+    "Name ______________________",
+    key.named("text")[3].text,
+  ]
 }
 
 // Returns how many crossings there are.
@@ -123,23 +177,22 @@ fn check_crossings(pieces: [Piece]) -> Int {
   spots.size
 }
 
-pub fn check_pages(sheet: Str, key: Str) {
-  var noodles = List<List<Piece>>()
-  for row, group in groups(sheet, "noodle") {
-    noodles.push(pieces_of(group, row))
-    expect pieces_of(groups(key, "noodle")[row], row) == noodles[row]
-  }
+pub fn check_pages(sheet_source: Str, key_source: Str) {
+  sheet = svg.read(sheet_source)
+  key = svg.read(key_source)
+  check_sheet(sheet, key)
 
-  expect places(sheet, "fork") == places(key, "fork")
-    and places(sheet, "bowl") == places(key, "bowl")
+  var noodles = List<List<Piece>>()
+  for row, group in sheet.groups("noodle") { noodles.push(pieces_of(group, row)) }
   check_answers(noodles, key)
 
+  caption = sheet.named("text")[3].text
   pieces = noodles.flat_map(noodle => noodle)
   expect pieces.all(piece => 42.0 <= piece.to.x <= 253.0 and 30.0 <= piece.to.y <= 196.0)
-  expect sheet.contains("· {check_crossings(pieces)} crossing")
+  expect caption.contains("· {check_crossings(pieces)} crossing")
 
   // The caption leaves out the 2.6 cm of each noodle that's on its fork or over its bowl.
   centimeters = pieces.sum(piece => piece.run().length()) / 10.0 - 2.64 * F64(noodles.size)
-  stated = inside(sheet, "crossing", " cm").words().last()?.to_float() else panic("no length")
+  stated = inside(caption, "crossing", " cm").words().last()?.to_float() else panic("no length")
   expect (centimeters - stated).abs() < 1.0
 }
