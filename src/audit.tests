@@ -6,7 +6,7 @@ import ./svg { Element }
 type Spot = Vec2<F64>
 
 // A straight piece of a noodle, or the jump over one of its gaps.
-data Piece { noodle: Int, order: Int, from: Spot, to: Spot, is_gap: Bool }
+data Piece { noodle: Int, order: Int, from: Spot, to: Spot, width: F64, is_gap: Bool }
 
 // The part of `text` between `before` and the next `after`.
 fn inside(text: Str, before: Str, after: Str) -> Str {
@@ -24,14 +24,34 @@ fn place_of(group: Element) -> Spot {
   spot(group.get("transform").trim_prefix("translate(").trim_suffix(")"))
 }
 
+// Any other attribute, such as round caps, dashes or a transform, could move ink or fill a gap.
+fn is_plain_line(path: Element) -> Bool {
+  path.name == "path"
+    and path.attributes.keys().sorted().join(" ") == "d fill stroke stroke-linejoin stroke-width"
+    and path.get("fill") == "none"
+    and path.get("stroke-linejoin") == "round"
+}
+
+// A noodle is a dark line, a thinner one that follows it exactly, and the turns around its fork.
 fn pieces_of(group: Element, noodle: Int) -> List<Piece> {
-  outline = group.children[0].get("d")
-  words = outline.words().list()
+  [outline, filling, turns] = group.children else panic("a noodle has three parts")
+  expect is_plain_line(outline) and is_plain_line(filling)
+  expect filling.get("d") == outline.get("d")
+  expect outline.get("stroke") == "#33291f" and filling.get("stroke") != "#33291f"
+  expect turns.children.all(turn => turn.name == "rect")
+
+  // There's room for a crayon between the dark edges.
+  width = outline.number("stroke-width")
+  expect 3.0 <= filling.number("stroke-width") <= width - 1.0
+
+  route = outline.get("d")
+  words = route.words().list()
   List.filled_by(words.size - 1, order => Piece {
     noodle,
     order,
     from: spot(words[order].trim_prefix("M")),
     to: spot(words[order + 1].trim_prefix("M")),
+    width,
     is_gap: words[order + 1].starts_with("M"),
   })
 }
@@ -44,16 +64,16 @@ fn crossing_of(a: Piece, b: Piece) -> Spot? {
   if 0.0 <= along_a < 1.0 and 0.0 <= along_b < 1.0 { a.from + a.run() * along_a } else { none }
 }
 
-// A piece's ink is a rectangle that's 4 mm wide. This is the white space between that and a spot.
+// A piece's ink is a rectangle. This is the white space between that and a spot.
 fn Piece.white_to(self, place: Spot) -> F64 {
   heading = @run().normalize_or_zero()
   offset = place - @from.mix(@to, 0.5)
   along = max(offset.dot(heading).abs() - @run().length() / 2.0, 0.0)
-  vec2(along, max(offset.cross(heading).abs() - 2.0, 0.0)).length()
+  vec2(along, max(offset.cross(heading).abs() - @width / 2.0, 0.0)).length()
 }
 
 fn Piece.corners(self) -> [Spot; 4] {
-  side = @run().normalize_or_zero().perpendicular() * 2.0
+  side = @run().normalize_or_zero().perpendicular() * (@width / 2.0)
   [@from + side, @from - side, @to + side, @to - side]
 }
 
@@ -98,6 +118,7 @@ fn check_answers(noodles: [List<Piece>], key: Element) {
     answers.push("{label_of(forks[row])}–{label_of(bowl)}")
 
     noodle = key.groups("noodle")[row]
+    expect noodle.children[2].get("transform").starts_with(forks[row].get("transform"))
     colors.add(color_of(noodle))
     for part in [forks[row], noodle, bowl] { expect colors_in(part).keys() == [color_of(noodle)] }
   }
@@ -177,13 +198,37 @@ fn check_crossings(pieces: [Piece]) -> Int {
   spots.size
 }
 
+// Nothing is drawn that the other checks don't look at, and the paper is under all the rest.
+fn check_contents(page: Element) {
+  rows = page.groups("noodle").size
+  expect page.children.map(child => child.attributes.get("class") else child.name).join(" ")
+    == "rect text text text text"
+      + " fork".repeat(rows)
+      + " noodle".repeat(rows)
+      + " bowl".repeat(rows)
+  expect page.children[0].get("fill") == "#ffffff"
+
+  // A line would inherit a style that's set further out.
+  expect page.attributes.keys().sorted().join(" ")
+    == "fill font-family height stroke-linejoin stroke-width viewBox width xmlns"
+  for noodle in page.groups("noodle") {
+    expect noodle.attributes.keys().sorted().join(" ") == "class fill stroke-linejoin stroke-width"
+  }
+}
+
 pub fn check_pages(sheet_source: Str, key_source: Str) {
   sheet = svg.read(sheet_source)
   key = svg.read(key_source)
+  check_contents(sheet)
+  check_contents(key)
   check_sheet(sheet, key)
 
   var noodles = List<List<Piece>>()
-  for row, group in sheet.groups("noodle") { noodles.push(pieces_of(group, row)) }
+  for row, group in sheet.groups("noodle") {
+    noodles.push(pieces_of(group, row))
+    expect pieces_of(key.groups("noodle")[row], row) == noodles[row]
+  }
+
   check_answers(noodles, key)
 
   caption = sheet.named("text")[3].text
