@@ -1,9 +1,7 @@
 // Reads a finished SVG as a child would, and checks the rules of NOTES.md on what's drawn there.
 // It shares no code or constants with the program. All lengths are in millimeters.
-import vectors { Vec2, vec2 }
-import ./svg { Element }
-
-type Spot = Vec2<F64>
+import vectors { vec2 }
+import ./svg { Element, Spot }
 
 // A straight piece of a noodle, or the jump over one of its gaps.
 data Piece { noodle: Int, order: Int, from: Spot, to: Spot, width: F64, is_gap: Bool }
@@ -198,6 +196,61 @@ fn check_crossings(pieces: [Piece]) -> Int {
   spots.size
 }
 
+// Where a line is cut for a gap, its last piece may take in a little more than one turn of 8°.
+fn check_smoothness(pieces: [Piece]) {
+  for i in 1..pieces.size {
+    if pieces[i - 1].is_gap or pieces[i].is_gap { continue }
+    cosine = pieces[i - 1].run().normalize_or_zero().dot(pieces[i].run().normalize_or_zero())
+    expect cosine > (13.0).to_radians().cos()
+  }
+}
+
+data Area { low: Spot, high: Spot }
+
+fn Area.distance_to(self, place: Spot) -> F64 { (place.max(@low).min(@high) - place).length() }
+
+// The box around a fork or a bowl, and its outline.
+fn area_of(dish: Element) -> Area {
+  spots = dish.children.filter(shape => shape.name != "text").flat_map(shape => shape.extremes())
+  var low = spots[0], high = spots[0]
+  for each in spots {
+    low = low.min(each)
+    high = high.max(each)
+  }
+
+  outline = vec2(0.5, 0.5) * dish.number("stroke-width")
+  Area { low: place_of(dish) + low - outline, high: place_of(dish) + high + outline }
+}
+
+// Noodles stay between the words at the top and the foot, and off the forks and bowls. Those stay
+// apart too, and leave the 5 mm at the edge of the paper that a printer may not reach.
+fn check_margins(noodles: [List<Piece>], page: Element) {
+  [x, y, width, height] =
+    page.get("viewBox").words().filter_map(word => word.to_float()) else panic("a bad viewBox")
+  printable = Area { low: vec2(x + 5.0, y + 5.0), high: vec2(x + width - 5.0, y + height - 5.0) }
+  areas = (page.groups("fork") + page.groups("bowl")).map(area_of)
+  for i, area in areas {
+    expect printable.distance_to(area.low) == 0.0 and printable.distance_to(area.high) == 0.0
+    expect areas[..i].all(other => other.high.x < area.low.x or other.high.y < area.low.y)
+  }
+
+  [.., instruction, _, caption] = page.named("text") else panic("a page has words")
+  top = instruction.number("y") + instruction.number("font-size") / 2.0
+  bottom = caption.number("y") - caption.number("font-size")
+  for pieces in noodles {
+    for piece in pieces {
+      expect top < piece.to.y - piece.width / 2.0 and piece.to.y + piece.width / 2.0 < bottom
+
+      // A noodle only touches the fork that it's leaving, or the bowl that it's dropping into.
+      for area in areas.filter(area => area.distance_to(piece.to) <= piece.width / 2.0) {
+        expect (piece.order == 0 and area.distance_to(piece.from) == 0.0)
+          or (piece.order >= pieces.size - 13
+            and area.distance_to(pieces[pieces.size - 1].to) == 0.0)
+      }
+    }
+  }
+}
+
 // Nothing is drawn that the other checks don't look at, and the paper is under all the rest.
 fn check_contents(page: Element) {
   rows = page.groups("noodle").size
@@ -230,6 +283,8 @@ pub fn check_pages(sheet_source: Str, key_source: Str) {
   }
 
   check_answers(noodles, key)
+  check_margins(noodles, sheet)
+  for noodle in noodles { check_smoothness(noodle) }
 
   caption = sheet.named("text")[3].text
   pieces = noodles.flat_map(noodle => noodle)

@@ -12,11 +12,8 @@ test "a noodle that crosses no other is a loner" {
   expect not has_no_loner(tangle.inspect(samples.above_straight([])))
 }
 
-fn check_drawing(puzzle: Tangle) {
-  audit.check_pages(
-    picture.draw(puzzle, 0, :sheet, :letter),
-    picture.draw(puzzle, 0, :key, :letter),
-  )
+fn check_drawing(puzzle: Tangle, paper: picture.Paper = :letter) {
+  audit.check_pages(picture.draw(puzzle, 0, :sheet, paper), picture.draw(puzzle, 0, :key, paper))
 }
 
 test "every level can be made, and its drawing keeps the rules" {
@@ -25,7 +22,7 @@ test "every level can be made, and its drawing keeps the rules" {
   puzzle = make(level, 0)
   expect Grade.of(puzzle).level() == level
   expect puzzle.noodles.size == [2, 3, 3, 3, 4, 4, 5, 5, 6, 6][level - 1]
-  check_drawing(puzzle)
+  for paper in picture.Paper.all { check_drawing(puzzle, paper) }
 }
 
 test "any seed gives a drawing that keeps the rules" (level: Level, seed: Int) {
