@@ -85,6 +85,30 @@ proof fn zero_lies_between(start: Int, end: Int, start_weight: Int, end_weight: 
   claim start <= 0 <= end or end <= 0 <= start
 }
 
+pub spec fn have_common_point(a: Segment, b: Segment) -> Bool {
+  any s: Int {
+    any t: Int {
+      any scale: Int { share_point(a, b, s, t, scale) }
+    }
+  }
+}
+
+// Nor does `meets` make up a shared point, for the steep crossings that a tangle has.
+pub proof fn steep_meeting_is_real(a: Segment, b: Segment) {
+  require a.meets(b), a.is_steep_to(b)
+  claim have_common_point(a, b)
+
+  // By Cramer's rule, this is where the two lines cross.
+  prove b.side(a.from) - b.side(a.to) == a.cross(b)
+  prove a.side(b.to) - a.side(b.from) == a.cross(b)
+
+  if a.cross(b) > 0 {
+    prove share_point(a, b, b.side(a.from), -a.side(b.from), a.cross(b))
+  } else {
+    prove share_point(a, b, -b.side(a.from), a.side(b.from), -a.cross(b))
+  }
+}
+
 // The cosine of a steep angle is at most that of 60°, which is a half.
 pub proof fn steep_is_60_degrees(a: Segment, b: Segment) {
   require a.is_steep_to(b)

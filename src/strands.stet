@@ -34,8 +34,23 @@ pub spec fn lists_all_steps(steps: [Step], noodles: [Noodle]) -> Bool {
   }
 }
 
+// Whether this really is a step of one of the noodles.
+pub spec fn is_step_of(noodles: [Noodle], step: Step) -> Bool {
+  step.noodle < noodles.size
+    and step.index + 1 < noodles[step.noodle].points.size
+    and step.segment.from == noodles[step.noodle].points[step.index]
+    and step.segment.to == noodles[step.noodle].points[step.index + 1]
+}
+
+// With `lists_all_steps`, the count leaves no room for a step to be repeated.
+pub spec fn lists_only_steps(steps: [Step], noodles: [Noodle]) -> Bool {
+  (every step in steps { is_step_of(noodles, step) })
+    and steps.size == noodles.sum(noodle => max(noodle.points.size - 1, 0))
+}
+
 pub fn steps_of(noodles: [Noodle]) -> List<Step> {
   claim lists_all_steps(result, noodles)
+  claim lists_only_steps(result, noodles)
 
   var steps = List<Step>()
   for row, noodle in noodles {
@@ -59,12 +74,16 @@ pub spec fn lists_all_crossings(crossings: [Crossing], steps: [Step]) -> Bool {
   }
 }
 
+pub spec fn lists_only_crossings(crossings: [Crossing], steps: [Step]) -> Bool {
+  every found in crossings {
+    steps.has(found.first) and steps.has(found.second) and do_cross(found.first, found.second)
+  }
+}
+
 pub fn find_crossings(steps: [Step]) -> List<Crossing> {
   // None is missed, and none is made up.
   claim lists_all_crossings(result, steps)
-  claim every found in result {
-    steps.has(found.first) and steps.has(found.second) and do_cross(found.first, found.second)
-  }
+  claim lists_only_crossings(result, steps)
 
   var crossings = List<Crossing>()
   for first in steps {

@@ -26,7 +26,9 @@ pub type Tangle {
   claim are_joined(@noodles)
   claim @noodles.all(noodle => is_on_field(noodle) and is_smooth(noodle))
   claim strands.lists_all_steps(@steps, @noodles)
+  claim strands.lists_only_steps(@steps, @noodles)
   claim strands.lists_all_crossings(@crossings, @steps)
+  claim strands.lists_only_crossings(@crossings, @steps)
   claim @crossings.all(crossing => crossing.is_steep())
   claim are_spaced(@crossings)
   claim are_clear(@steps, @crossings)

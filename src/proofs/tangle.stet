@@ -8,13 +8,7 @@ pub proof fn no_bowl_is_shared(tangle: Tangle, a: Size, b: Size) {
   claim tangle.noodles[a].points.last() != tangle.noodles[b].points.last()
 }
 
-// Whether this really is a step of one of the noodles.
-pub spec fn is_step(tangle: Tangle, step: Step) -> Bool {
-  step.noodle < tangle.noodles.size
-    and step.index + 1 < tangle.noodles[step.noodle].points.size
-    and step.segment.from == tangle.noodles[step.noodle].points[step.index]
-    and step.segment.to == tangle.noodles[step.noodle].points[step.index + 1]
-}
+pub spec fn is_step(tangle: Tangle, step: Step) -> Bool { strands.is_step_of(tangle.noodles, step) }
 
 proof fn step_is_listed(tangle: Tangle, step: Step) {
   require is_step(tangle, step)
@@ -31,6 +25,21 @@ pub proof fn no_contact_is_shallow(tangle: Tangle, a: Step, b: Step, s: Int, t: 
   step_is_listed(tangle, a)
   step_is_listed(tangle, b)
   geometry.shared_point_is_found(a.segment, b.segment, s, t, scale)
+}
+
+// Each listed crossing is a point that two strands really share, and none is listed twice. So a
+// crossing that isn't there can't excuse a graze, or raise the grade.
+pub proof fn no_crossing_is_made_up(tangle: Tangle, at: Size) {
+  require at < tangle.crossings.size
+
+  spec a = tangle.crossings[at].first
+  spec b = tangle.crossings[at].second
+  claim is_step(tangle, a) and is_step(tangle, b)
+  claim a.noodle != b.noodle or (a.index - b.index).abs() > 1
+  claim geometry.have_common_point(a.segment, b.segment)
+  claim every earlier in 0..at { tangle.crossings[earlier] != tangle.crossings[at] }
+
+  geometry.steep_meeting_is_real(a.segment, b.segment)
 }
 
 // Where two strands cross, no third one meets the first of them within that step.
