@@ -124,3 +124,68 @@ proof fn square_is_thrice(cross: Int, dot: Int) {
   require 4 * cross.abs() >= 7 * dot.abs()
   claim cross * cross >= 3 * dot * dot
 }
+
+// The square of the distance from the point that's s/scale of the way along `a` to the one that's
+// t/scale of the way along `b`, in units of 1/scale.
+pub spec fn gap_squared(a: Segment, b: Segment, s: Int, t: Int, scale: Int) -> Int {
+  length_squared(
+    (a.from.x * (scale - s) + a.to.x * s) - (b.from.x * (scale - t) + b.to.x * t),
+    (a.from.y * (scale - s) + a.to.y * s) - (b.from.y * (scale - t) + b.to.y * t),
+  )
+}
+
+pub spec fn length_squared(x: Int, y: Int) -> Int { x * x + y * y }
+
+// If two segments are no longer than `reach`, and their starts are far enough apart, then all their
+// points are more than `room` apart. This is the triangle inequality, in a form with no square
+// roots.
+pub proof fn short_segments_stay_apart(
+  a: Segment,
+  b: Segment,
+  s: Int,
+  t: Int,
+  scale: Int,
+  reach: Int,
+  room: Int,
+) {
+  require scale > 0, 0 <= s <= scale, 0 <= t <= scale
+  require a.from.distance_squared(a.to) <= reach * reach
+  require b.from.distance_squared(b.to) <= reach * reach
+  require 5 * a.from.distance_squared(b.from) > 6 * room * room + 120 * reach * reach
+  claim gap_squared(a, b, s, t, scale) > room * room * scale * scale
+
+  part_is_within_reach(a.dx(), a.dy(), s, scale, reach)
+  part_is_within_reach(b.dx(), b.dy(), t, scale, reach)
+  moves_change_little((a.from.x - b.from.x) * scale, a.dx() * s, b.dx() * t)
+  moves_change_little((a.from.y - b.from.y) * scale, a.dy() * s, b.dy() * t)
+  prove 6 * gap_squared(a, b, s, t, scale)
+    >= (5 * a.from.distance_squared(b.from) - 120 * reach * reach) * scale * scale
+  scaling_keeps_order(
+    6 * room * room,
+    5 * a.from.distance_squared(b.from) - 120 * reach * reach,
+    scale,
+  )
+}
+
+proof fn scaling_keeps_order(low: Int, high: Int, scale: Int) {
+  require low < high, scale > 0
+  claim low * scale * scale < high * scale * scale
+}
+
+proof fn part_is_within_reach(x: Int, y: Int, s: Int, scale: Int, reach: Int) {
+  require 0 <= s <= scale, length_squared(x, y) <= reach * reach
+  claim length_squared(x * s, y * s) <= reach * reach * scale * scale
+
+  prove s * s <= scale * scale
+  prove length_squared(x * s, y * s) == length_squared(x, y) * (s * s)
+  prove length_squared(x, y) * (s * s) <= length_squared(x, y) * (scale * scale)
+}
+
+proof fn moves_change_little(gap: Int, one: Int, other: Int) {
+  claim 6 * (gap + one - other) * (gap + one - other)
+    >= 5 * gap * gap - 60 * one * one - 60 * other * other
+
+  // The two sides differ by the first of these, and 30 times the second.
+  prove (gap + 6 * (one - other)) * (gap + 6 * (one - other)) >= 0
+  prove (one + other) * (one + other) >= 0
+}

@@ -13,7 +13,7 @@ pub const step_length = 1 * mm
 pub const clearance = 8 * mm
 
 // Between two crossings, and from a crossing to either end of the field. A crossing's place is only
-// known to within a step, so this leaves more than 1 cm between the true ones.
+// known to within a step, and `crossings_are_a_centimeter_apart` proves that this is enough.
 pub const crossing_spacing = 13 * mm
 
 pub type Flaw = misjoined | off_field | kinked | shallow | bunched | grazing

@@ -42,6 +42,45 @@ pub proof fn no_crossing_is_made_up(tangle: Tangle, at: Size) {
   geometry.steep_meeting_is_real(a.segment, b.segment)
 }
 
+// Take a place where strands a and b meet, and another where c and d do. Those very points are more
+// than 1 cm apart. So no third strand passes through a crossing, whichever steps it's on.
+pub proof fn crossings_are_a_centimeter_apart(
+  tangle: Tangle,
+  a: Step,
+  b: Step,
+  c: Step,
+  d: Step,
+  on_a: Int,
+  on_b: Int,
+  on_c: Int,
+  on_d: Int,
+  scale: Int,
+) {
+  require is_step(tangle, a), is_step(tangle, b), a.is_well_before(b)
+  require is_step(tangle, c), is_step(tangle, d), c.is_well_before(d)
+  require a != c or b != d
+  require geometry.share_point(a.segment, b.segment, on_a, on_b, scale)
+  require geometry.share_point(c.segment, d.segment, on_c, on_d, scale)
+  claim geometry.gap_squared(a.segment, c.segment, on_a, on_c, scale) > 1000 * 1000 * scale * scale
+
+  no_contact_is_shallow(tangle, a, b, on_a, on_b, scale)
+  no_contact_is_shallow(tangle, c, d, on_c, on_d, scale)
+  places_are_spaced(tangle, Crossing { first: a, second: b }, Crossing { first: c, second: d })
+  step_is_short(tangle, a)
+  step_is_short(tangle, c)
+  geometry.short_segments_stay_apart(a.segment, c.segment, on_a, on_c, scale, 105, 1000)
+}
+
+proof fn places_are_spaced(tangle: Tangle, one: Crossing, other: Crossing) {
+  require tangle.crossings.has(one), tangle.crossings.has(other), one != other
+  claim one.place().distance_squared(other.place()) >= crossing_spacing * crossing_spacing
+}
+
+proof fn step_is_short(tangle: Tangle, step: Step) {
+  require is_step(tangle, step)
+  claim step.segment.from.distance_squared(step.segment.to) < 105 * 105
+}
+
 // Where two strands cross, no third one meets the first of them within that step.
 pub proof fn no_three_strands_meet(tangle: Tangle, a: Step, b: Step, c: Step) {
   require is_step(tangle, a), is_step(tangle, b), is_step(tangle, c)
