@@ -8,6 +8,68 @@ pub proof fn no_bowl_is_shared(tangle: Tangle, a: Size, b: Size) {
   claim tangle.noodles[a].points.last() != tangle.noodles[b].points.last()
 }
 
+// The next three state rule 5 in numbers of their own, so that they don't loosen along with
+// `is_on_field`, `is_smooth` or a constant.
+
+// A noodle starts on the forks' side, ends on the bowls', and stays in the space between them.
+pub proof fn no_noodle_strays(tangle: Tangle, row: Size) {
+  require row < tangle.noodles.size
+
+  spec points = tangle.noodles[row].points
+  claim points.size > 1 and points[0].x == 5000 and points[points.size - 1].x == 23_600
+  claim every point in points { 5000 <= point.x <= 23_600 and 3200 <= point.y <= 19_400 }
+}
+
+// Every step is from 0.95 to 1.05 mm long.
+pub proof fn no_noodle_jumps(tangle: Tangle, step: Step) {
+  require is_step(tangle, step)
+
+  spec run = run_between(step.segment.from, step.segment.to)
+  claim 95 * 95 <= geometry.length_squared(run.x, run.y) < 105 * 105
+
+  prove is_one_step(tangle.noodles[step.noodle].segment(step.index))
+  prove is_one_step(step.segment)
+  prove geometry.length_squared(run.x, run.y) == step.segment.from.distance_squared(step.segment.to)
+}
+
+// A noodle turns by less than 8.2° at each point. That includes its two ends, where it joins the
+// level lines from its fork and to its bowl.
+pub proof fn no_noodle_has_a_corner(tangle: Tangle, row: Size, at: Size) {
+  require row < tangle.noodles.size, at < tangle.noodles[row].points.size
+
+  spec points = tangle.noodles[row].points
+  spec level = Run { x: 1, y: 0 }
+  spec arriving = if at == 0 { level } else { run_between(points[at - 1], points[at]) }
+  spec leaving = if at == points.size - 1 { level } else { run_between(points[at], points[at + 1]) }
+  claim is_slight_turn(arriving, leaving)
+
+  noodle = tangle.noodles[row]
+  prove is_smooth(noodle)
+  if at == 0 {
+    gentle_turn_is_slight(rightward, noodle.segment(0))
+  } else if at == points.size - 1 {
+    gentle_turn_is_slight(noodle.segment(at - 1), rightward)
+  } else {
+    gentle_turn_is_slight(noodle.segment(at - 1), noodle.segment(at))
+  }
+}
+
+proof fn gentle_turn_is_slight(a: Segment, b: Segment) {
+  require a.turns_gently_into(b)
+  claim is_slight_turn(run_between(a.from, a.to), run_between(b.from, b.to))
+}
+
+pub spec data Run { x: Int, y: Int }
+
+pub spec fn run_between(from: Point, to: Point) -> Run {
+  Run { x: to.x - from.x, y: to.y - from.y }
+}
+
+// Whether they head the same way, and the tangent of the angle between them is under 1/7.
+pub spec fn is_slight_turn(a: Run, b: Run) -> Bool {
+  7 * (a.x * b.y - a.y * b.x).abs() < a.x * b.x + a.y * b.y
+}
+
 pub spec fn is_step(tangle: Tangle, step: Step) -> Bool { strands.is_step_of(tangle.noodles, step) }
 
 proof fn step_is_listed(tangle: Tangle, step: Step) {
@@ -66,19 +128,14 @@ pub proof fn crossings_are_a_centimeter_apart(
   no_contact_is_shallow(tangle, a, b, on_a, on_b, scale)
   no_contact_is_shallow(tangle, c, d, on_c, on_d, scale)
   places_are_spaced(tangle, Crossing { first: a, second: b }, Crossing { first: c, second: d })
-  step_is_short(tangle, a)
-  step_is_short(tangle, c)
+  no_noodle_jumps(tangle, a)
+  no_noodle_jumps(tangle, c)
   geometry.short_segments_stay_apart(a.segment, c.segment, on_a, on_c, scale, 105, 1000)
 }
 
 proof fn places_are_spaced(tangle: Tangle, one: Crossing, other: Crossing) {
   require tangle.crossings.has(one), tangle.crossings.has(other), one != other
   claim one.place().distance_squared(other.place()) >= crossing_spacing * crossing_spacing
-}
-
-proof fn step_is_short(tangle: Tangle, step: Step) {
-  require is_step(tangle, step)
-  claim step.segment.from.distance_squared(step.segment.to) < 105 * 105
 }
 
 // Where two strands cross, no third one meets the first of them within that step.
