@@ -171,3 +171,64 @@ pub proof fn no_strands_run_together(tangle: Tangle, a: Step, b: Step) {
   step_is_listed(tangle, b)
   prove not do_graze(a, b, tangle.crossings)
 }
+
+// The same holds between those points, where strands are still more than 5.5 mm apart.
+pub proof fn no_strands_touch_between_points(
+  tangle: Tangle,
+  a: Step,
+  b: Step,
+  on_a: Int,
+  on_b: Int,
+  scale: Int,
+) {
+  require is_step(tangle, a), is_step(tangle, b), a.is_well_before(b)
+  require scale > 0, 0 <= on_a <= scale, 0 <= on_b <= scale
+  require geometry.gap_squared(a.segment, b.segment, on_a, on_b, scale) <= 550 * 550 * scale * scale
+  claim is_within(21, a, b) or any crossing in tangle.crossings {
+    is_within(21, a, crossing.first) and is_within(21, b, crossing.second)
+  }
+
+  if a.segment.from.distance_squared(b.segment.from) < 800 * 800 {
+    no_strands_run_together(tangle, a, b)
+  } else {
+    no_noodle_jumps(tangle, a)
+    no_noodle_jumps(tangle, b)
+    geometry.short_segments_stay_apart(a.segment, b.segment, on_a, on_b, scale, 105, 550)
+  }
+}
+
+// Whether the steps start 0.4 mm apart for each step of a walk between them, after the first two.
+pub spec fn have_parted(a: Step, b: Step, walked: Int) -> Bool {
+  run = run_between(a.segment.from, b.segment.from)
+  walked <= 2 or geometry.length_squared(run.x, run.y) >= 40 * 40 * (walked - 2) * (walked - 2)
+}
+
+pub spec fn fan_out_from(crossing: Crossing, a: Step, b: Step) -> Bool {
+  walked = (a.index - crossing.first.index).abs() + (b.index - crossing.second.index).abs()
+  a.noodle == crossing.first.noodle
+    and b.noodle == crossing.second.noodle
+    and have_parted(a, b, walked)
+}
+
+// Strands that are under 8 mm apart are fanning out, and not lying side by side.
+pub proof fn close_strands_are_parting(tangle: Tangle, a: Step, b: Step) {
+  require is_step(tangle, a), is_step(tangle, b), a.is_well_before(b)
+  require a.segment.from.distance_squared(b.segment.from) < 800 * 800
+  claim (a.noodle == b.noodle and have_parted(a, b, b.index - a.index))
+    or any crossing in tangle.crossings { fan_out_from(crossing, a, b) }
+
+  step_is_listed(tangle, a)
+  step_is_listed(tangle, b)
+  prove not do_graze(a, b, tangle.crossings)
+  if is_explained(walk(a, b), a, b) { explained_is_parted(walk(a, b), a, b) }
+  prove every crossing in tangle.crossings {
+    if is_explained(walk_through(crossing, a, b), a, b) { fan_out_from(crossing, a, b) }
+  } by {
+    explained_is_parted(walk_through(crossing, a, b), a, b)
+  }
+}
+
+proof fn explained_is_parted(walked: Int?, a: Step, b: Step) {
+  require is_explained(walked, a, b)
+  claim walked is some(length) and have_parted(a, b, length)
+}
