@@ -16,16 +16,22 @@ fn check_drawing(puzzle: Tangle, paper: picture.Paper = :letter) {
   audit.check_pages(picture.draw(puzzle, 0, :sheet, paper), picture.draw(puzzle, 0, :key, paper))
 }
 
+fn check_level(puzzle: Tangle, level: Level) {
+  expect Grade.of(puzzle).level() == level
+  expect puzzle.noodles.size == [2, 3, 3, 3, 4, 4, 5, 5, 6, 6][level - 1]
+}
+
 test "every level can be made, and its drawing keeps the rules" {
   set_time_limit(120s)
   level = each(1..=10)
   puzzle = make(level, 0)
-  expect Grade.of(puzzle).level() == level
-  expect puzzle.noodles.size == [2, 3, 3, 3, 4, 4, 5, 5, 6, 6][level - 1]
+  check_level(puzzle, level)
   for paper in picture.Paper.all { check_drawing(puzzle, paper) }
 }
 
 test "any seed gives a drawing that keeps the rules" (level: Level, seed: Int) {
   set_time_limit(120s)
-  check_drawing(make(level, seed))
+  puzzle = make(level, seed)
+  check_level(puzzle, level)
+  check_drawing(puzzle)
 }
