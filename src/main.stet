@@ -1,9 +1,10 @@
 // The command line. This is the only module that reaches outside the program.
 import cli
 import io
-import ./grade { Level }
+import ./grade { Grade, Level }
 import ./maker
 import ./picture { Paper, Side }
+import ./tangle { Tangle }
 
 // Makes tangled-noodle tracing sheets as SVG.
 data Options {
@@ -36,6 +37,29 @@ type Seed = Int where it >= 0
 // A random seed is short enough to copy from the foot of a sheet.
 const random_seeds = 1_000_000
 
+// Whatever command draws a page, it's one that the command line asked for, and has no loner.
+claim before picture.draw(puzzle, seed, side, paper) {
+  any cli.read<Options>(_, _, _, _, _) returned options {
+    is_asked_for(options, Grade.of(puzzle).level(), seed, side, paper)
+  }
+}
+
+claim before picture.draw(puzzle, _, _, _) {
+  every row in 0..puzzle.noodles.size { maker.crosses_another(puzzle, row) }
+}
+
+// The seed at the foot of a page is the one that made its tangle.
+claim before picture.draw(puzzle, seed, _, _) {
+  any maker.make(_, used) returned made { used == seed and identical(made, puzzle) }
+}
+
+spec fn is_asked_for(options: Options, level: Int, seed: Int, side: Side, paper: Paper) -> Bool {
+  paper == options.paper and (options.seed else seed) == seed and match options.command {
+    :sheet(sheet) => level == sheet.level and (side is :key) == sheet.key
+    :pack(_, pack) => pack.from <= level <= pack.to
+  }
+}
+
 fn make_sheet(options: SheetOptions, seed: Seed, paper: Paper) {
   side: Side = if options.key { :key } else { :sheet }
   page = picture.draw(maker.make(options.level, seed), seed, side, paper)
@@ -64,6 +88,9 @@ fn run(options: Options, seed: Seed) {
 }
 
 fn main() -> u8 {
+  // The exit code is 1 just when no clear tangle was found.
+  claim (result == 1) == (maker.make failed _)
+
   options = cli.read<Options>("noodle") catch e { return cli.report(e) }
 
   // With a random seed, this would be the key to a sheet that nobody has.

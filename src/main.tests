@@ -62,6 +62,14 @@ test "a pack has the same sheets and keys as the sheet command" with scenarios {
   })
 }
 
+test "a pack is on the paper that was asked for" with scenarios {
+  with_tool(() => {
+    expect run_command("pack week --to 1 --seed 9 --paper a4").exit_code == 0
+    expect read_file("week/sheet-9-01.svg") == page(1, 9, :sheet, :a4)
+    expect read_file("week/key-9-01.svg") == page(1, 9, :key, :a4)
+  })
+}
+
 test "two packs can be made in one folder at the same time" with scenarios {
   with_tool(() => check_concurrent("pack week --to 1 --seed 1", "pack week --to 1 --seed 2"))
 }
