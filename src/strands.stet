@@ -15,6 +15,13 @@ pub fn Step.is_well_before(self, other: Step) -> Bool {
   @noodle < other.noodle or (@noodle == other.noodle and @index + 1 < other.index)
 }
 
+// The claims about crossings and clearance are about steps of which one is well before the other.
+// That leaves out no pair but a step with itself or with its neighbor.
+pub proof fn only_neighbors_are_left_out(a: Step, b: Step) {
+  claim (a.is_well_before(b) or b.is_well_before(a))
+    == (a.noodle != b.noodle or (a.index - b.index).abs() > 1)
+}
+
 // Where the strands cross, to within the length of a step.
 pub fn Crossing.place(self) -> Point { @first.segment.from }
 
