@@ -7,6 +7,18 @@ test "a seed always gives the same tangle, and another seed gives another" {
   expect make(2, 5).noodles != make(2, 6).noodles
 }
 
+// If this fails, the keys that are made from now on won't match the sheets that teachers have.
+test "a seed still gives the puzzle that was printed before" {
+  set_time_limit(120s)
+  (level, answers, size) = each(
+    (1, "1–A, 2–B", "2 crossings · 49 cm"),
+    (5, "1–B, 2–A, 3–C, 4–D", "9 crossings · 108 cm"),
+    (10, "1–D, 2–C, 3–B, 4–A, 5–E, 6–F", "30 crossings · 187 cm"),
+  )
+  key = picture.draw(make(level, 42), 42, :key, :letter)
+  expect key.contains(">{answers}<") and key.contains("· {size} of noodle")
+}
+
 test "a noodle that crosses no other is a loner" {
   expect has_no_loner(tangle.inspect(swap_at(45.0)))
   expect not has_no_loner(tangle.inspect(above_straight([])))
