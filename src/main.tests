@@ -1,5 +1,5 @@
 // These tests run the real main on a simulated machine.
-import server/scenarios { CommandResult, check_concurrent, read_file, run_command }
+import server/scenarios { CommandResult, check_concurrent, read_file, run_command, write_file }
 
 fn with_tool(scene: fn()) { scenarios.run(main, autostart: false, scene) }
 
@@ -44,6 +44,15 @@ test "a file that can't be saved exits with 3" with scenarios {
   with_tool(() => {
     expect run_command("sheet --level 1 -o none/a.svg")
       == CommandResult { exit_code: 3, stderr: "noodle: \"none/a.svg\": no such file or folder\n" }
+  })
+}
+
+test "a pack exits with 3 if its folder or one of its pages can't be saved" with scenarios {
+  obstacle = each("week", "week/key-9-01.svg/note")
+  with_tool(() => {
+    write_file(obstacle, "")
+    outcome = run_command("pack week --to 1 --seed 9")
+    expect outcome.exit_code == 3 and outcome.stdout == "" and outcome.stderr.contains("week")
   })
 }
 

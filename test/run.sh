@@ -9,6 +9,13 @@ grep -q 'Level 10 of 10' saved.svg
 
 "$PROGRAM" --help | grep -q usage
 
+# A page that's printed to a full disk isn't lost quietly.
+if [ -w /dev/full ]; then
+  code=0
+  "$PROGRAM" sheet --level 1 > /dev/full 2> error || code=$?
+  [ "$code" -eq 3 ]
+fi
+
 # A whole pack, with the largest seed. Each sheet's score is above the last one's.
 "$PROGRAM" pack week --seed 9223372036854775807 > captions
 [ "$(ls week | wc -l)" -eq 20 ]
