@@ -75,14 +75,6 @@ proof fn line_reaches_shared_point(a: Segment, b: Segment, s: Int, t: Int, scale
 
   // The shared point is on a's line, so b's ends can't both be to one side of it.
   prove a.side(b.from) * (scale - t) + a.side(b.to) * t == 0
-
-  zero_lies_between(a.side(b.from), a.side(b.to), scale - t, t)
-}
-
-proof fn zero_lies_between(start: Int, end: Int, start_weight: Int, end_weight: Int) {
-  require start_weight >= 0, end_weight >= 0, start_weight + end_weight > 0
-  require start * start_weight + end * end_weight == 0
-  claim start <= 0 <= end or end <= 0 <= start
 }
 
 pub spec fn have_common_point(a: Segment, b: Segment) -> Bool {
@@ -98,10 +90,9 @@ pub proof fn steep_meeting_is_real(a: Segment, b: Segment) {
   require a.meets(b), a.is_steep_to(b)
   claim have_common_point(a, b)
 
-  // By Cramer's rule, this is where the two lines cross.
   prove b.side(a.from) - b.side(a.to) == a.cross(b)
-  prove a.side(b.to) - a.side(b.from) == a.cross(b)
 
+  // By Cramer's rule, this is where the two lines cross.
   if a.cross(b) > 0 {
     prove share_point(a, b, b.side(a.from), -a.side(b.from), a.cross(b))
   } else {
@@ -158,8 +149,6 @@ pub proof fn short_segments_stay_apart(
   part_is_within_reach(b.dx(), b.dy(), t, scale, reach)
   moves_change_little((a.from.x - b.from.x) * scale, a.dx() * s, b.dx() * t)
   moves_change_little((a.from.y - b.from.y) * scale, a.dy() * s, b.dy() * t)
-  prove 6 * gap_squared(a, b, s, t, scale)
-    >= (5 * a.from.distance_squared(b.from) - 120 * reach * reach) * scale * scale
   scaling_keeps_order(
     6 * room * room,
     5 * a.from.distance_squared(b.from) - 120 * reach * reach,
@@ -176,16 +165,13 @@ proof fn part_is_within_reach(x: Int, y: Int, s: Int, scale: Int, reach: Int) {
   require 0 <= s <= scale, length_squared(x, y) <= reach * reach
   claim length_squared(x * s, y * s) <= reach * reach * scale * scale
 
-  prove s * s <= scale * scale
   prove length_squared(x * s, y * s) == length_squared(x, y) * (s * s)
-  prove length_squared(x, y) * (s * s) <= length_squared(x, y) * (scale * scale)
 }
 
 proof fn moves_change_little(gap: Int, one: Int, other: Int) {
   claim 6 * (gap + one - other) * (gap + one - other)
     >= 5 * gap * gap - 60 * one * one - 60 * other * other
 
-  // The two sides differ by the first of these, and 30 times the second.
+  // The two sides differ by this square, and 30 times the square of `one + other`.
   prove (gap + 6 * (one - other)) * (gap + 6 * (one - other)) >= 0
-  prove (one + other) * (one + other) >= 0
 }

@@ -28,8 +28,6 @@ pub proof fn no_noodle_jumps(tangle: Tangle, step: Step) {
   claim 95 * 95 <= geometry.length_squared(run.x, run.y) < 105 * 105
 
   prove is_one_step(tangle.noodles[step.noodle].segment(step.index))
-  prove is_one_step(step.segment)
-  prove geometry.length_squared(run.x, run.y) == step.segment.from.distance_squared(step.segment.to)
 }
 
 // A noodle turns by less than 8.2° at each point. That includes its two ends, where it joins the
@@ -44,12 +42,7 @@ pub proof fn no_noodle_has_a_corner(tangle: Tangle, row: Size, at: Size) {
   claim is_slight_turn(arriving, leaving)
 
   noodle = tangle.noodles[row]
-  prove is_smooth(noodle)
-  if at == 0 {
-    gentle_turn_is_slight(rightward, noodle.segment(0))
-  } else if at == points.size - 1 {
-    gentle_turn_is_slight(noodle.segment(at - 1), rightward)
-  } else {
+  if 0 < at < points.size - 1 {
     gentle_turn_is_slight(noodle.segment(at - 1), noodle.segment(at))
   }
 }
@@ -84,6 +77,7 @@ pub proof fn no_contact_is_shallow(tangle: Tangle, a: Step, b: Step, s: Int, t: 
   claim tangle.crossings.has(Crossing { first: a, second: b })
   claim a.segment.is_steep_to(b.segment)
 
+  // The search has tried this pair of steps, and can't have missed their point.
   step_is_listed(tangle, a)
   step_is_listed(tangle, b)
   geometry.shared_point_is_found(a.segment, b.segment, s, t, scale)
@@ -167,8 +161,6 @@ pub proof fn no_strands_run_together(tangle: Tangle, a: Step, b: Step) {
     is_within(21, a, crossing.first) and is_within(21, b, crossing.second)
   }
 
-  step_is_listed(tangle, a)
-  step_is_listed(tangle, b)
   prove not do_graze(a, b, tangle.crossings)
 }
 
