@@ -8,6 +8,15 @@ pub proof fn no_bowl_is_shared(tangle: Tangle, a: Size, b: Size) {
   claim tangle.noodles[a].points.last() != tangle.noodles[b].points.last()
 }
 
+// A noodle starts at the fork of its row, and ends at the bowl that the key gives as its answer.
+pub proof fn no_noodle_is_misjoined(tangle: Tangle, row: Size) {
+  require row < tangle.noodles.size
+
+  spec noodle = tangle.noodles[row]
+  claim noodle.points.first() == field.fork(row, tangle.noodles.size)
+  claim noodle.points.last() == field.bowl(noodle.bowl, tangle.noodles.size)
+}
+
 // The next three state rule 5 in numbers of their own, so that they don't loosen along with
 // `is_on_field`, `is_smooth` or a constant.
 
