@@ -251,15 +251,26 @@ fn check_margins(noodles: [List<Piece>], page: Element) {
   }
 }
 
+// All these lengths are only true on paper if the page is printed at its own size. A browser takes
+// the paper and its margins from an @page rule, and shrinks a drawing that doesn't fit inside them.
+fn check_print_size(page: Element) {
+  [_, _, width, height] = page.get("viewBox").words().list() else panic("a bad viewBox")
+  expect page.get("width") == "{width}mm" and page.get("height") == "{height}mm"
+
+  // Any other rule could restyle the noodles.
+  expect page.named("style").map(style => style.text)
+    == ["@page \{ size: {width}mm {height}mm; margin: 0 }"]
+}
+
 // Nothing is drawn that the other checks don't look at, and the paper is under all the rest.
 fn check_contents(page: Element) {
   rows = page.groups("noodle").size
   expect page.children.map(child => child.attributes.get("class") else child.name).join(" ")
-    == "rect text text text text"
+    == "style rect text text text text"
       + " fork".repeat(rows)
       + " noodle".repeat(rows)
       + " bowl".repeat(rows)
-  expect page.children[0].get("fill") == "#ffffff"
+  expect page.named("rect")[0].get("fill") == "#ffffff"
 
   // A line would inherit a style that's set further out.
   expect page.attributes.keys().sorted().join(" ")
@@ -272,8 +283,11 @@ fn check_contents(page: Element) {
 pub fn check_pages(sheet_source: Str, key_source: Str) {
   sheet = svg.read(sheet_source)
   key = svg.read(key_source)
-  check_contents(sheet)
-  check_contents(key)
+  for page in [sheet, key] {
+    check_print_size(page)
+    check_contents(page)
+  }
+
   check_sheet(sheet, key)
 
   var noodles = List<List<Piece>>()
