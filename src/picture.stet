@@ -16,6 +16,15 @@ pub table Paper | width: F64 | height: F64 {
   a4            | 297.0      | 210.0
 }
 
+// Without this, a browser prints on its own paper, and shrinks the page to fit inside its margins.
+// Html takes no values in a style, so each size is written out.
+fn print_style(paper: Paper) -> Html {
+  match paper {
+    :letter => "<style>@page \{ size: 279.4mm 215.9mm; margin: 0 }</style>"
+    :a4 => "<style>@page \{ size: 297mm 210mm; margin: 0 }</style>"
+  }
+}
+
 // The drawing fits either paper, and is centered on it.
 const drawing_width = 279.0
 const drawing_height = 210.0
@@ -64,6 +73,7 @@ pub fn draw(puzzle: Tangle, seed: Int, side: Side, paper: Paper) -> Text {
   height = number(paper.height)
   page: Html = """
     <svg xmlns="http://www.w3.org/2000/svg" width="{width}mm" height="{height}mm" viewBox="{x} {y} {width} {height}" font-family="'Comic Sans MS', 'Chalkboard SE', 'DejaVu Sans', sans-serif" fill="{ink}" stroke-linejoin="round" stroke-width="{number(outline_width)}">
+    {print_style(paper)}
     <rect x="{x}" y="{y}" width="{width}" height="{height}" fill="#ffffff"/>
     {draw_heading(puzzle, seed, side)}{forks}{noodles}{bowls}</svg>
 
