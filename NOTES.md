@@ -4,7 +4,15 @@
 - The spec gives no sizes for "shallow", "too close" or "small gaps". Those below were chosen for a
   crayon on a landscape page, and haven't been tried with children.
 - The spec doesn't say how crossings and length combine into a grade. One crossing counts as much as
-  5 cm of noodle.
+  5 cm of noodle. So the next level may have no more crossings, or less noodle, though never both.
+- Should a noodle run straight where it passes underneath? It may keep turning, and turns 49° inside
+  one gap at level 9 of seed 25. The rules would even allow another gap's end to be nearer than its
+  own, though no sheet is known to have that. A limit would change the puzzles of some seeds.
+- Should `sheet --key` need `--level` too? With only `--seed`, it draws the key of the default
+  level, whichever sheet the seed was copied from.
+- Should `pack` finish if nobody reads its list of levels? A closed pipe, as after `| head -1`,
+  stops it partway with exit code 141. If the list goes to a full disk, it saves every page and
+  exits with 101.
 
 ## What must always hold
 1. Each fork leads to exactly one bowl, and no two forks share a bowl.
@@ -21,8 +29,8 @@
 - A noodle may loop over itself. That counts as a crossing, and keeps the same rules.
 - Every noodle crosses at least one other, and goes over and under by turns.
 - A fork may lead to the bowl straight across from it, so that ruling that one out is no shortcut.
-- The level sets the number of noodles: 2 at level 1, 3 at levels 2 to 4, 4 at 5 and 6, 5 at 7 and 8,
-  and 6 at 9 and 10. The default level is 3.
+- The level sets the number of noodles: 2 at level 1, 3 at levels 2 to 4, 4 at 5 and 6, 5 at 7 and
+  8, and 6 at 9 and 10. The default level is 3.
 - The paper size doesn't change the puzzle, and `pack` and `sheet` give the same one for a level and
   a seed.
 - `sheet --key` is refused without `--seed`, since it would be the key to a sheet that nobody has.
