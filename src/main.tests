@@ -40,6 +40,27 @@ test "a wrong command line exits with 2, and prints no picture" with scenarios {
   })
 }
 
+test "a key is refused without both the level and the seed of its sheet" with scenarios {
+  given = each("--seed 7", "--level 5", "--level 3", "")
+  out = each("", "-o key.svg")
+  with_tool(() => {
+    expect run_command("sheet --key {given} {out}") == CommandResult {
+      exit_code: 2,
+      stderr: "noodle: --key needs the --level and the --seed from the foot of its sheet (see --help)\n",
+    }
+
+    expect read_file("key.svg") is none
+  })
+}
+
+test "the level and the seed at the foot of a sheet give its key" with scenarios {
+  (level, answers) = each((3, "1–A, 2–B, 3–C"), (5, "1–D, 2–A, 3–B, 4–C"))
+  with_tool(() => {
+    expect run_command("sheet --key --level {level} --seed 7 -o key.svg") == CommandResult {}
+    expect read_file("key.svg") is some(key) and key.contains(">{answers}<")
+  })
+}
+
 test "a file that can't be saved exits with 3" with scenarios {
   with_tool(() => {
     expect run_command("sheet --level 1 -o none/a.svg")
