@@ -18,9 +18,9 @@ type Command =
   | pack(folder: cli.File, PackOptions)  // save a sheet and a key for each level
 
 data SheetOptions {
-  level: Level = 3,  // from 1, the easiest, to 10
-  key: Bool,         // draw the answer key of the sheet with this level and seed
-  out: cli.File?,    // save it here, and don't print it
+  level: Level?,   // from 1, the easiest, to 10 (default: 3)
+  key: Bool,       // draw the answer key of the sheet with this level and seed
+  out: cli.File?,  // save it here, and don't print it
 }
 
 data PackOptions {
@@ -33,6 +33,8 @@ SheetOptions is cli.Cli { out as "-o --out" }
 PackOptions is cli.Cli
 
 type Seed = Int where it >= 0
+
+const default_level = 3
 
 // A random seed is short enough to copy from the foot of a sheet.
 const random_seeds = 1_000_000
@@ -53,16 +55,35 @@ claim before picture.draw(puzzle, seed, _, _) {
   any maker.make(_, used) returned made { used == seed and identical(made, puzzle) }
 }
 
+// A key is only drawn for a level and a seed that were both given, or after its own sheet.
+claim before picture.draw(puzzle, seed, side, _) {
+  if side is :key { was_named(puzzle, seed) or has_its_sheet(puzzle, seed) }
+}
+
+spec fn was_named(puzzle: Tangle, seed: Int) -> Bool {
+  any cli.read<Options>(_, _, _, _, _) returned options {
+    options.command is :sheet(sheet)
+      and sheet.level == Grade.of(puzzle).level()
+      and options.seed == seed
+  }
+}
+
+spec fn has_its_sheet(puzzle: Tangle, seed: Int) -> Bool {
+  any picture.draw(drawn, used, side, _) returned _ {
+    side is :sheet and used == seed and identical(drawn, puzzle)
+  }
+}
+
 spec fn is_asked_for(options: Options, level: Int, seed: Int, side: Side, paper: Paper) -> Bool {
   paper == options.paper and (options.seed else seed) == seed and match options.command {
-    :sheet(sheet) => level == sheet.level and (side is :key) == sheet.key
+    :sheet(sheet) => level == (sheet.level else 3) and (side is :key) == sheet.key
     :pack(_, pack) => pack.from <= level <= pack.to
   }
 }
 
 fn make_sheet(options: SheetOptions, seed: Seed, paper: Paper) {
   side: Side = if options.key { :key } else { :sheet }
-  page = picture.draw(maker.make(options.level, seed), seed, side, paper)
+  page = picture.draw(maker.make(options.level else default_level, seed), seed, side, paper)
   io.save_or_print(options.out?.path(), add => add(page))
 }
 
