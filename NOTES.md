@@ -8,8 +8,6 @@
 - Should a noodle run straight where it passes underneath? It may keep turning, and turns 49° inside
   one gap at level 9 of seed 25. The rules would even allow another gap's end to be nearer than its
   own, though no sheet is known to have that. A limit would change the puzzles of some seeds.
-- Should `sheet --key` need `--level` too? With only `--seed`, it draws the key of the default
-  level, whichever sheet the seed was copied from.
 - Should `pack` finish if nobody reads its list of levels? A closed pipe, as after `| head -1`,
   stops it partway with exit code 141. If the list goes to a full disk, it saves every page and
   exits with 101.
@@ -24,6 +22,8 @@
 6. At every crossing just one strand has a gap, and there are no gaps anywhere else. The key shows
    the same tangle as the sheet, with each noodle in its own color.
 7. A sheet has the level that was asked for, and a higher level is always a harder sheet.
+8. A key is only drawn for a level and a seed that were both given, or beside its own sheet in a
+   pack.
 
 ## Other rules
 - A noodle may loop over itself. That counts as a crossing, and keeps the same rules.
@@ -33,7 +33,6 @@
   8, and 6 at 9 and 10. The default level is 3.
 - The paper size doesn't change the puzzle, and `pack` and `sheet` give the same one for a level and
   a seed.
-- `sheet --key` is refused without `--seed`, since it would be the key to a sheet that nobody has.
 - A pack's files are `sheet-SEED-LEVEL.svg` and `key-SEED-LEVEL.svg`, so packs can share a folder. A
   file of the same name is replaced.
 - The maker gives up after 200 discarded drafts, and never hands out a tangle that breaks a rule.

@@ -18,8 +18,8 @@ type Command =
   | pack(folder: cli.File, PackOptions)  // save a sheet and a key for each level
 
 data SheetOptions {
-  level: Level?,   // from 1, the easiest, to 10 (default: 3)
-  key: Bool,       // draw the answer key of the sheet with this level and seed
+  level: Level?,   // from 1, the easiest, to 10 (default: 3, except with --key)
+  key: Bool,       // draw the key, which needs --level and --seed from the foot of its sheet
   out: cli.File?,  // save it here, and don't print it
 }
 
@@ -114,9 +114,13 @@ fn main() -> u8 {
 
   options = cli.read<Options>("noodle") catch e { return cli.report(e) }
 
-  // With a random seed, this would be the key to a sheet that nobody has.
-  if options.command is :sheet(sheet) and sheet.key and options.seed is none {
-    return cli.report(cli.invalid("noodle", "--key needs the --seed from the foot of its sheet"))
+  // With a random seed or the default level, this would be the key to some other sheet.
+  if options.command is :sheet(sheet)
+      and sheet.key
+      and (sheet.level is none or options.seed is none) {
+    return cli.report(
+      cli.invalid("noodle", "--key needs the --level and the --seed from the foot of its sheet")
+    )
   }
 
   seed = options.seed else Random.below(random_seeds)

@@ -10,6 +10,8 @@ fn page(level: Level, seed: Int, side: Side, paper: Paper = :letter) -> Text {
 test "a sheet or its key is printed or saved" with scenarios {
   with_tool(() => {
     expect run_command("sheet --seed 4") == CommandResult { stdout: page(3, 4, :sheet) }
+    expect run_command("sheet --seed 7 -o sheet.svg") == CommandResult {}
+    expect read_file("sheet.svg") == page(3, 7, :sheet)
     expect run_command("sheet --level 1 --seed 4 --key --paper a4 -o key.svg") == CommandResult {}
     expect read_file("key.svg") == page(1, 4, :key, :a4)
   })
@@ -50,6 +52,13 @@ test "a key is refused without both the level and the seed of its sheet" with sc
     }
 
     expect read_file("key.svg") is none
+  })
+}
+
+test "the help says what a key needs" with scenarios {
+  with_tool(() => {
+    help = run_command("sheet --help").stdout
+    expect help.contains("needs --level and --seed from the foot of its sheet")
   })
 }
 
