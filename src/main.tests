@@ -86,6 +86,39 @@ test "a pack exits with 3 if its folder or one of its pages can't be saved" with
   })
 }
 
+// Runs a command whose reader has gone, as after `| head`.
+fn run_unread(arguments: Str) -> CommandResult {
+  command = scenarios.start_command(arguments)
+  command.close_output()
+  exit_code = command.wait_for_exit(1m) else panic("a command ends")
+  CommandResult { exit_code, stderr: command.stderr() }
+}
+
+test "a pack whose list nobody reads is saved whole, and ends quietly with 141" with scenarios {
+  with_tool(() => {
+    expect run_unread("pack week --to 3 --seed 7") == CommandResult { exit_code: 141 }
+    for level in 1..=3 {
+      expect read_file("week/sheet-7-0{level}.svg") == page(level, 7, :sheet)
+      expect read_file("week/key-7-0{level}.svg") == page(level, 7, :key)
+    }
+  })
+}
+
+test "a page that can't be saved stops a pack there, whether or not its list is read"
+    with scenarios {
+  arguments = "pack week --to 3 --seed 7"
+  (is_read, stdout) =
+    each((true, "Level 1 of 10 · 2 crossings · 49 cm of noodle · score 59 · seed 7\n"), (false, ""))
+  with_tool(() => {
+    write_file("week/key-7-02.svg/note", "in the way\n")
+    outcome = if is_read { run_command(arguments) } else { run_unread(arguments) }
+    expect outcome.exit_code == 3 and outcome.stdout == stdout
+    expect outcome.stderr.lines().size == 1 and outcome.stderr.contains("key-7-02.svg")
+    expect read_file("week/sheet-7-02.svg") == page(2, 7, :sheet)
+    expect read_file("week/sheet-7-03.svg") is none
+  })
+}
+
 test "a pack has the same sheets and keys as the sheet command" with scenarios {
   with_tool(() => {
     captions = [2, 3].map(level => picture.caption(maker.make(level, 9), 9) + "\n")
