@@ -89,6 +89,14 @@ fn make_sheet(options: SheetOptions, seed: Seed, paper: Paper) {
 
 // The seed is in each name, so a second pack in the same folder can't part a sheet from its key.
 fn make_pack(folder: Path, options: PackOptions, seed: Seed, paper: Paper) {
+  // A print can block, fail or end the program, so no page is saved after one. And every page is
+  // saved, unless the folder, a page or a tangle couldn't be made.
+  claim before io.save(_, _, _) { io.printed() == [] }
+  claim io.save.calls.size == 2 * (options.to - options.from + 1)
+    or io.make_folders failed _
+    or io.save failed _
+    or maker.make failed _
+
   io.make_folders(folder)
   for level in options.from..=options.to {
     puzzle = maker.make(level, seed)
