@@ -8,9 +8,6 @@
 - Should a noodle run straight where it passes underneath? It may keep turning, and turns 49° inside
   one gap at level 9 of seed 25. The rules would even allow another gap's end to be nearer than its
   own, though no sheet is known to have that. A limit would change the puzzles of some seeds.
-- Should `pack` finish if nobody reads its list of levels? A closed pipe, as after `| head -1`,
-  stops it partway with exit code 141. If the list goes to a full disk, it saves every page and
-  exits with 101.
 
 ## What must always hold
 1. Each fork leads to exactly one bowl, and no two forks share a bowl.
@@ -24,6 +21,7 @@
 7. A sheet has the level that was asked for, and a higher level is always a harder sheet.
 8. A key is only drawn for a level and a seed that were both given, or beside its own sheet in a
    pack.
+9. The files that a pack saves never depend on whether its list can be printed.
 
 ## Other rules
 - A noodle may loop over itself. That counts as a crossing, and keeps the same rules.

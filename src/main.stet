@@ -87,7 +87,6 @@ fn make_sheet(options: SheetOptions, seed: Seed, paper: Paper) {
   io.save_or_print(options.out?.path(), add => add(page))
 }
 
-// The seed is in each name, so a second pack in the same folder can't part a sheet from its key.
 fn make_pack(folder: Path, options: PackOptions, seed: Seed, paper: Paper) {
   // A print can block, fail or end the program, so no page is saved after one. And every page is
   // saved, unless the folder, a page or a tangle couldn't be made.
@@ -97,6 +96,21 @@ fn make_pack(folder: Path, options: PackOptions, seed: Seed, paper: Paper) {
     or io.save failed _
     or maker.make failed _
 
+  var list = ""
+  save_levels(folder, options, seed, paper, edit list) catch stopped {
+    // The failure to report is the one that stopped the pack. Unlike other prints, this one doesn't
+    // end the program if the pipe is closed.
+    io.write_stdout(list) catch _ {}
+    fail stopped
+  }
+
+  io.with_stdout(add => add(list))
+}
+
+// Adds a line to the list for each level that's saved whole.
+//
+// The seed is in each name, so a second pack in the same folder can't part a sheet from its key.
+fn save_levels(folder: Path, options: PackOptions, seed: Seed, paper: Paper, edit list: Text) {
   io.make_folders(folder)
   for level in options.from..=options.to {
     puzzle = maker.make(level, seed)
@@ -105,7 +119,7 @@ fn make_pack(folder: Path, options: PackOptions, seed: Seed, paper: Paper) {
       io.save("{folder}/{name}", picture.draw(puzzle, seed, side, paper))
     }
 
-    Console.print(picture.caption(puzzle, seed))
+    list.add("{picture.caption(puzzle, seed)}\n")
   }
 }
 
