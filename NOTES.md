@@ -1,13 +1,7 @@
 # Notes
 
 ## Open questions
-- The spec gives no sizes for "shallow", "too close" or "small gaps". Those below were chosen for a
-  crayon on a landscape page, and haven't been tried with children.
-- The spec doesn't say how crossings and length combine into a grade. One crossing counts as much as
-  5 cm of noodle. So the next level may have no more crossings, or less noodle, though never both.
-- Should a noodle run straight where it passes underneath? It may keep turning, and turns 49° inside
-  one gap at level 9 of seed 25. The rules would even allow another gap's end to be nearer than its
-  own, though no sheet is known to have that. A limit would change the puzzles of some seeds.
+None.
 
 ## What must always hold
 1. Each fork leads to exactly one bowl, and no two forks share a bowl.
@@ -22,10 +16,16 @@
 8. A key is only drawn for a level and a seed that were both given, or beside its own sheet in a
    pack.
 9. The files that a pack saves never depend on whether its list can be printed.
+10. At every gap, the nearest loose end is the one where the same noodle carries on: from either
+    end of a gap, its own other end is nearer than any end of another gap.
 
 ## Other rules
 - A noodle may loop over itself. That counts as a crossing, and keeps the same rules.
 - Every noodle crosses at least one other, and goes over and under by turns.
+- A noodle may keep turning where it passes underneath, with no limit beyond being smooth.
+- A gap's ends are measured at the middle of the noodle, as the page gives them. Another gap's end
+  that's just as near as its own breaks rule 10.
+- A level may be harder than the last by length alone, or by crossings alone.
 - A fork may lead to the bowl straight across from it, so that ruling that one out is no shortcut.
 - The level sets the number of noodles: 2 at level 1, 3 at levels 2 to 4, 4 at 5 and 6, 5 at 7 and
   8, and 6 at 9 and 10. The default level is 3.
