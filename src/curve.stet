@@ -1,12 +1,19 @@
 // Curves as lists of points in millimeters, for shaping and drawing, which needn't be exact.
 import vectors { Vec2, vec2 }
-import ./geometry { Point, mm }
+import ./geometry { Coordinate, Point, mm }
 
 pub type Vector = Vec2<F64>
 
 pub fn millimeters(length: Int) -> F64 { F64(length) / F64(mm) }
 
 pub fn from_point(point: Point) -> Vector { vec2(millimeters(point.x), millimeters(point.y)) }
+
+// The point that a page gives for this place. Near a tie, only `to_fixed` rounds as a page does.
+pub fn to_point(place: Vector) -> Point { Point { x: hundredths(place.x), y: hundredths(place.y) } }
+
+fn hundredths(length: F64) -> Coordinate {
+  length.to_fixed(2).replace(".", "").to_int() else panic("a length is finite")
+}
 
 // The point at a position, which counts segments: 2.5 is halfway from point 2 to point 3.
 pub fn point_at(curve: [Vector], position: F64) -> Vector {

@@ -29,3 +29,7 @@ test "a part of a curve has no sliver at either end" {
   expect between(corner, 0.99, 2.0).size == 2
   expect between(corner, 0.0, 1.01).size == 2
 }
+
+test "a place is rounded as it's printed, even near a tie" {
+  expect to_point(vec2(2.675, 0.125)) == Point { x: 267, y: 13 }
+}

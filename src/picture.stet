@@ -158,7 +158,7 @@ fn tail(end: Vector) -> List<Vector> {
 fn draw_noodle(puzzle: Tangle, row: Int, color: Str) -> Html {
   rows = puzzle.noodles.size
   start = curve.from_point(field.fork(row, rows))
-  var stretches = weave.stretches(puzzle, row)
+  var stretches = weave.stretches(puzzle.noodles, puzzle.gaps, row)
   stretches[0].insert(0, start - vec2(8.0, 0.0))
   last = stretches.size - 1
   stretches[last].append(tail(curve.from_point(field.bowl(puzzle.noodles[row].bowl, rows))))

@@ -1,3 +1,4 @@
+import ./maker
 import ./samples
 
 fn swapped(side: Side, paper: Paper = :letter) -> Text {
@@ -15,6 +16,18 @@ test "the key lists the answers, and colors each bowl like the fork that leads t
   expect key.contains(">1–B, 2–A<")
   expect key.contains(`translate(236,153.5)" stroke="#33291f" fill="#e69f00"`)
   expect key.contains(`translate(236,72.5)" stroke="#33291f" fill="#0072b2"`)
+}
+
+test "a page has the tangle's gaps, with their ends at the very same points" {
+  set_time_limit(120s)
+  puzzle = maker.make(9, 25)
+  page = draw(puzzle, 25, :sheet, :letter)
+  expect puzzle.gaps.size == 24
+  for gap in puzzle.gaps {
+    from = pair(curve.from_point(gap.from.place))
+    to = pair(curve.from_point(gap.to.place))
+    expect page.contains(" {from} M{to} ")
+  }
 }
 
 test "either paper prints at true size, with the drawing centered" {

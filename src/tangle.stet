@@ -3,6 +3,7 @@
 import ./field
 import ./geometry { Point, Segment, mm }
 import ./strands { Crossing, Noodle, Step, find_crossings, steps_of }
+import ./weave { Gap }
 
 part proofs/tangle
 
@@ -22,6 +23,7 @@ pub type Tangle {
   pub readonly noodles: List<Noodle>,
   pub readonly steps: List<Step>,
   pub readonly crossings: List<Crossing>,
+  pub readonly gaps: List<Gap>,
 }
   claim are_joined(@noodles)
   claim @noodles.all(noodle => is_on_field(noodle) and is_smooth(noodle))
@@ -46,7 +48,8 @@ pub fn inspect(take noodles: List<Noodle>) -> Tangle {
   if not are_spaced(crossings) { fail Flaw.bunched }
   if not are_clear(steps, crossings) { fail Flaw.grazing }
 
-  Tangle { noodles, steps, crossings }
+  gaps = weave.cut_gaps(noodles, crossings)
+  Tangle { noodles, steps, crossings, gaps }
 }
 
 // Whether each noodle runs from its own fork to a bowl that no other noodle has.

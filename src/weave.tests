@@ -1,14 +1,19 @@
 import ./samples { above_straight, lane_change, swap_at }
+import ./tangle { Tangle }
+
+fn shown(puzzle: Tangle, row: Int) -> List<List<Vector>> {
+  stretches(puzzle.noodles, puzzle.gaps, row)
+}
 
 test "a noodle that crosses nothing is in one piece" {
   straight = tangle.inspect(above_straight([]))
-  expect stretches(straight, 0) == [straight.noodles[0].points.map(curve.from_point)]
+  expect shown(straight, 0) == [straight.noodles[0].points.map(curve.from_point)]
 }
 
 fn gap_width(degrees: F64) -> F64 {
   swapped = tangle.inspect(swap_at(degrees / 2.0))
-  expect stretches(swapped, 0).size == 1
-  [before, after] = stretches(swapped, 1) else panic("the lower noodle has one gap")
+  expect shown(swapped, 0).size == 1
+  [before, after] = shown(swapped, 1) else panic("the lower noodle has one gap")
   (after[0] - before[before.size - 1]).length()
 }
 
@@ -22,6 +27,6 @@ test "a gap clears the strand on top, and is wider where they slant" {
 test "noodles go over and under by turns" {
   dip = lane_change(20, 90.0, 100.0) + lane_change(20, -90.0, 100.0)
   woven = tangle.inspect(above_straight(dip))
-  expect woven.crossings.map(crossing => layers(woven, crossing).0.noodle) == [0, 1]
-  expect stretches(woven, 0).size == 2 and stretches(woven, 1).size == 2
+  expect woven.crossings.map(crossing => layers(woven.crossings, crossing).0.noodle) == [0, 1]
+  expect shown(woven, 0).size == 2 and shown(woven, 1).size == 2
 }
