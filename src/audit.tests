@@ -196,6 +196,18 @@ fn check_crossings(pieces: [Piece]) -> Int {
   spots.size
 }
 
+// A child who comes to a loose end carries on from the nearest one, so that has to be the right
+// one.
+fn check_loose_ends(pieces: [Piece]) {
+  ends = pieces.filter(piece => piece.is_gap).flat_map(gap => [gap.from, gap.to])
+  for i, end in ends {
+    across = ends[if i % 2 == 0 { i + 1 } else { i - 1 }]
+
+    // Only the end itself, and the one across its gap, are within that distance.
+    expect ends.count(other => (other - end).length() <= (across - end).length()) == 2
+  }
+}
+
 // Where a line is cut for a gap, its last piece may take in a little more than one turn of 8°.
 fn check_smoothness(pieces: [Piece]) {
   for i in 1..pieces.size {
@@ -304,6 +316,7 @@ pub fn check_pages(sheet_source: Str, key_source: Str) {
   pieces = noodles.flat_map(noodle => noodle)
   expect pieces.all(piece => 42.0 <= piece.to.x <= 253.0 and 30.0 <= piece.to.y <= 196.0)
   expect caption.contains("· {check_crossings(pieces)} crossing")
+  check_loose_ends(pieces)
 
   // The caption leaves out the 2.6 cm of each noodle that's on its fork or over its bowl.
   centimeters = pieces.sum(piece => piece.run().length()) / 10.0 - 2.64 * F64(noodles.size)

@@ -1,6 +1,6 @@
 import ./audit
 import ./picture
-import ./samples { Move, above_straight, lane_change, swap_at, turtle }
+import ./samples { Move, above_straight, climb_across_two, lane_change, swap_at, turtle }
 
 test "a seed always gives the same tangle, and another seed gives another" {
   expect make(2, 5).noodles == make(2, 5).noodles
@@ -17,6 +17,16 @@ test "a seed still gives the puzzle that was printed before" {
   )
   key = picture.draw(make(level, 42), 42, :key, :letter)
   expect key.contains(">{answers}<") and key.contains("· {size} of noodle")
+}
+
+test "a noodle may keep turning where it passes underneath" {
+  set_time_limit(120s)
+
+  // One turns by 49° inside a gap here.
+  puzzle = make(9, 25)
+  expect picture.caption(puzzle, 25)
+    == "Level 9 of 10 · 24 crossings · 182 cm of noodle · score 302 · seed 25"
+  check_drawing(puzzle)
 }
 
 test "a noodle that crosses no other is a loner" {
@@ -77,4 +87,10 @@ test "a tangle that only just passes is still drawn clearly" {
     ],
   )
   check_drawing(tangle.inspect(noodles))
+}
+
+test "where two gaps are close, the tangle is refused or its nearest loose ends are right" {
+  set_time_limit(120s)
+  noodles = climb_across_two(each(61.0, 64.0, 70.0), each(12.0, 12.5, 13.0, 13.5))
+  check_drawing(tangle.inspect(noodles) catch tangle.Flaw(_) { return })
 }

@@ -57,3 +57,13 @@ pub fn swap_at(degrees: F64) -> List<Noodle> {
 
 // Two noodles that keep to their rows, of which the first follows these moves.
 pub fn above_straight(moves: [Move]) -> List<Noodle> { [turtle(0, 2, moves), turtle(1, 2, [])] }
+
+// The top two noodles run side by side, `spacing` mm apart, and the third climbs across both at
+// this angle. It has a gap at one crossing, and the noodle that it crosses has one at the other.
+pub fn climb_across_two(degrees: F64, spacing: F64) -> List<Noodle> {
+  [
+    turtle(0, 3, lane_change(1, 90.0, 54.0 - spacing) + lane_change(125, 40.0, spacing)),
+    turtle(1, 3, lane_change(115, 90.0, 54.0)),
+    turtle(2, 3, lane_change(25, -degrees, 108.0)),
+  ]
+}

@@ -17,7 +17,7 @@ pub const clearance = 8 * mm
 // known to within a step, and `crossings_are_a_centimeter_apart` proves that this is enough.
 pub const crossing_spacing = 13 * mm
 
-pub type Flaw = misjoined | off_field | kinked | shallow | bunched | grazing
+pub type Flaw = misjoined | off_field | kinked | shallow | bunched | grazing | misleading
 
 pub type Tangle {
   pub readonly noodles: List<Noodle>,
@@ -34,6 +34,7 @@ pub type Tangle {
   claim @crossings.all(crossing => crossing.is_steep())
   claim are_spaced(@crossings)
   claim are_clear(@steps, @crossings)
+  claim are_easy_to_follow(@gaps)
 
 pub fn inspect(take noodles: List<Noodle>) -> Tangle {
   claim if succeeds { result.noodles == old noodles }
@@ -49,6 +50,8 @@ pub fn inspect(take noodles: List<Noodle>) -> Tangle {
   if not are_clear(steps, crossings) { fail Flaw.grazing }
 
   gaps = weave.cut_gaps(noodles, crossings)
+  if not are_easy_to_follow(gaps) { fail Flaw.misleading }
+
   Tangle { noodles, steps, crossings, gaps }
 }
 
@@ -120,4 +123,19 @@ fn walk(a: Step, b: Step) -> Int? {
 // The same for a walk that changes strands at a crossing.
 fn walk_through(crossing: Crossing, a: Step, b: Step) -> Int? {
   (try walk(a, crossing.first)) + (try walk(crossing.second, b))
+}
+
+// A child who comes to a gap carries on from the nearest loose end.
+fn are_easy_to_follow(gaps: [Gap]) -> Bool {
+  every i, gap in gaps {
+    every j, other in gaps {
+      i == j or (is_clear_of(gap, other.from.place) and is_clear_of(gap, other.to.place))
+    }
+  }
+}
+
+// Whether a point is further from both ends of the gap than they are from each other.
+fn is_clear_of(gap: Gap, point: Point) -> Bool {
+  width = gap.from.place.distance_squared(gap.to.place)
+  width < gap.from.place.distance_squared(point) and width < gap.to.place.distance_squared(point)
 }

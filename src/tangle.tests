@@ -1,4 +1,4 @@
-import ./samples { Move, above_straight, lane_change, swap_at, turtle }
+import ./samples { Move, above_straight, climb_across_two, lane_change, swap_at, turtle }
 
 test "straight noodles, and noodles that cross squarely, are accepted" {
   expect inspect(above_straight([])).crossings.is_empty()
@@ -95,4 +95,28 @@ test "a crossing may not crowd a fork" {
   rejoin = lane_change(110, 90.0, 23.0)
   expect inspect([late, turtle(1, 2, climb + rejoin)]) fails :bunched
   expect inspect([late, turtle(1, 2, [Move { length: 5 }] + climb + rejoin)]) succeeds
+}
+
+test "a gap may not have another gap's end nearer than its own" {
+  expect inspect(climb_across_two(61.0, 12.0)) fails :misleading
+  expect inspect(climb_across_two(61.0, 13.5)).gaps.size == 2
+  expect inspect(climb_across_two(70.0, 13.0)).gaps.size == 2
+}
+
+fn level_gap(noodle: Size, from: geometry.Coordinate, to: geometry.Coordinate) -> Gap {
+  Gap {
+    noodle,
+    from: weave.End { position: 0.0, place: Point { x: from, y: 0 } },
+    to: weave.End { position: 0.0, place: Point { x: to, y: 0 } },
+  }
+}
+
+test "an end that's just as near misleads, whichever end, gap or noodle it is" {
+  (near, far, is_easy) =
+    each((1200, 1100, false), (1199, 1100, true), (3600, 3700, false), (3601, 3700, true))
+  wide = level_gap(0, 2000, 2800)
+  noodle = each(0, 1)
+  narrow = each(level_gap(noodle, near, far), level_gap(noodle, far, near))
+  expect are_easy_to_follow([wide, narrow]) == is_easy
+  expect are_easy_to_follow([narrow, wide]) == is_easy
 }
