@@ -34,6 +34,7 @@ pub type Tangle {
   claim @crossings.all(crossing => crossing.is_steep())
   claim are_spaced(@crossings)
   claim are_clear(@steps, @crossings)
+  claim @gaps.size == @crossings.size
   claim are_easy_to_follow(@gaps)
 
 pub fn inspect(take noodles: List<Noodle>) -> Tangle {

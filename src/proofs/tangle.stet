@@ -233,3 +233,28 @@ proof fn explained_is_parted(walked: Int?, a: Step, b: Step) {
   require is_explained(walked, a, b)
   claim walked is some(length) and have_parted(a, b, length)
 }
+
+spec fn is_end_of(gap: Gap, point: Point) -> Bool {
+  point == gap.from.place or point == gap.to.place
+}
+
+spec fn distance_squared(from: Point, to: Point) -> Int {
+  run = run_between(from, to)
+  geometry.length_squared(run.x, run.y)
+}
+
+// A child comes to `here`, at either end of a gap, and the noodle carries on from `across`. No end
+// of any other gap is as near as that.
+pub proof fn no_loose_end_misleads(
+  tangle: Tangle,
+  at: Size,
+  other: Size,
+  here: Point,
+  across: Point,
+  wrong: Point,
+) {
+  require at < tangle.gaps.size, other < tangle.gaps.size, at != other
+  require is_end_of(tangle.gaps[at], here), is_end_of(tangle.gaps[at], across)
+  require is_end_of(tangle.gaps[other], wrong)
+  claim distance_squared(here, across) < distance_squared(here, wrong)
+}
