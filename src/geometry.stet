@@ -90,6 +90,7 @@ pub proof fn steep_meeting_is_real(a: Segment, b: Segment) {
   require a.meets(b), a.is_steep_to(b)
   claim have_common_point(a, b)
 
+  // From one end of a to the other, its side of b changes by their cross product.
   prove b.side(a.from) - b.side(a.to) == a.cross(b)
 
   // By Cramer's rule, this is where the two lines cross.
