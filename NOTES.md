@@ -13,11 +13,17 @@ None.
 6. At every crossing just one strand has a gap, and there are no gaps anywhere else. The key shows
    the same tangle as the sheet, with each noodle in its own color.
 7. A sheet has the level that was asked for, and a higher level is always a harder sheet.
-8. A key is only drawn for a level and a seed that were both given, or beside its own sheet in a
-   pack.
-9. The files that a pack saves never depend on whether its list can be printed.
+8. A key is only drawn for a level and a seed that were both given, or along with its own sheet
+   in a pack or a class.
+9. The files that a pack or a class saves never depend on whether its list can be printed.
 10. At every gap, the nearest loose end is the one where the same noodle carries on: from either
     end of a gap, its own other end is nearer than any end of another gap.
+11. Copying from a neighbor never gets a right answer: on two sheets in a row of a class, no fork
+    number leads to the same bowl letter.
+12. Each child gets exactly one sheet, at the roster's level, and it keeps every rule that other
+    sheets do.
+13. The key with a child's name shows that child's tangle, which `sheet --key` draws again from the
+    level and the seed at its foot. Rules about sizes are for sheets, and not for these small keys.
 
 ## Other rules
 - A noodle may loop over itself. That counts as a crossing, and keeps the same rules.
@@ -34,3 +40,13 @@ None.
 - A pack's files are `sheet-SEED-LEVEL.svg` and `key-SEED-LEVEL.svg`, so packs can share a folder. A
   file of the same name is replaced.
 - The maker gives up after 200 discarded drafts, and never hands out a tangle that breaks a rule.
+- In a roster, only plain spaces are ignored around a name or a level. A tab there makes the line
+  bad, though a line of nothing but spaces and tabs is blank. A level is written in digits alone.
+- Two names are exactly alike only if they have the same code points, so `Emma` and `emma` can share
+  a class. Spaces inside a name are kept.
+- A line that isn't UTF-8 is a bad line like any other.
+- A long name is set in smaller type, never under 3 mm. One with a character that may be very wide,
+  such as `Ǆ` or an emoji, is stretched or squeezed to a set width.
+- A class's keys go two across and three down, and are read across.
+- A class's folder is only made once every child has a puzzle. If it can't be made, the message
+  names the class's file too.
