@@ -1,0 +1,69 @@
+// Reads a class's roster: one child to a line, in seating order, as in `Mary Jo, 2`.
+import ./grade { Level }
+
+const max_children = 40
+const max_name_length = 30
+
+pub data Child { name: Text, level: Level }
+
+pub table Problem | message: LogLine {
+  not_utf8        | "it isn't UTF-8 text"
+  no_comma        | "expected a name, a comma and a level, as in `Mary Jo, 2`"
+  extra_comma     | "there's more than one comma, and a name can't have one"
+  no_name         | "the name is missing"
+  long_name       | "the name has more than 30 characters"
+  control_in_name | "the name has a tab or another control character"
+  bad_level       | "the level isn't a whole number from 1 to 10"
+  repeated_name   | "an earlier child has the same name"
+  too_many        | "a class can't have more than 40 children"
+}
+
+// Lines count from 1, and include the blank ones.
+pub type Invalid = empty | line(number: Int, Problem)
+
+Invalid is Shown {
+  fn text(self) -> LogLine {
+    match self {
+      :empty => "the roster is empty"
+      :line(number, problem) => "line {number}: {problem.message}"
+    }
+  }
+}
+
+pub fn parse(contents: [u8]) -> List<Child> {
+  unmarked = contents.strip_prefix("\u{feff}") else contents
+  var children = List<Child>()
+  for index, raw in unmarked.split('\n').list() {
+    line = raw.strip_suffix("\r") else raw
+    if line.all(byte => byte is ' ' | '\t') { continue }
+
+    child = parse_child(line) catch problem { fail Invalid.line(index + 1, problem) }
+    if children.size == max_children { fail Invalid.line(index + 1, :too_many) }
+    if children.any(earlier => earlier.name == child.name) {
+      fail Invalid.line(index + 1, :repeated_name)
+    }
+
+    children.push(child)
+  }
+
+  if children.is_empty() { fail Invalid.empty }
+
+  children
+}
+
+fn parse_child(line: [u8]) -> Child {
+  text = line.utf8() else fail Problem.not_utf8
+  (before, some(after)) = text.cut(',') else fail Problem.no_comma
+  if after.has(',') { fail Problem.extra_comma }
+
+  name = before.trim_chars(" ")
+  if name.is_empty() { fail Problem.no_name }
+  if name.char_count() > max_name_length { fail Problem.long_name }
+  if name.char_list().any(is_control) { fail Problem.control_in_name }
+
+  number = after.trim_chars(" ").parse_digits(10) else fail Problem.bad_level
+  level = Level.of(number) else fail Problem.bad_level
+  Child { name, level }
+}
+
+fn is_control(character: Char) -> Bool { Int(character) is 0..=0x1f | 0x7f..=0x9f }

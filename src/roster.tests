@@ -1,0 +1,64 @@
+fn numbered(count: Int) -> Text { List.filled_by(count, i => "Child {i + 1},1\n").join("") }
+
+test "a roster gives its children in order, without the spacing around them" {
+  expect parse("\u{feff}Zoë,3\r\n\r\n  Mary  Jo ,  1 \r\n \t\nTom & <Jo>,10\r") == [
+    Child { name: "Zoë", level: 3 },
+    Child { name: "Mary  Jo", level: 1 },
+    Child { name: "Tom & <Jo>", level: 10 },
+  ]
+}
+
+test "a roster with no child is empty" {
+  expect parse(each("", "\n", "\u{feff}", "\u{feff} \r\n\n")) fails Invalid.empty
+}
+
+test "a name has up to 30 code points, however many bytes they take" {
+  letter = each("W", "é", "李", "🍝", "\u{301}")
+  expect parse(" {letter.repeat(30)} ,2") == [Child { name: letter.repeat(30), level: 2 }]
+  expect parse("{letter.repeat(31)},2") fails Invalid.line(1, :long_name)
+}
+
+test "the first bad line is reported, counting blank ones" {
+  (line, expected) = each(
+    ("Ben", Problem.no_comma),
+    ("Ben 2", Problem.no_comma),
+    ("Smith, Ben, 2", Problem.extra_comma),
+    ("Ben,2,", Problem.extra_comma),
+    ("  ,2", Problem.no_name),
+    ("B\ten,2", Problem.control_in_name),
+    ("\tBen,2", Problem.control_in_name),
+    ("Ben\r,2", Problem.control_in_name),
+    ("B\u{0}en,2", Problem.control_in_name),
+    ("B\u{7f}en,2", Problem.control_in_name),
+    ("B\u{9f}en,2", Problem.control_in_name),
+    ("Ben,", Problem.bad_level),
+    ("Ben,0", Problem.bad_level),
+    ("Ben,11", Problem.bad_level),
+    ("Ben,+2", Problem.bad_level),
+    ("Ben,2.5", Problem.bad_level),
+    ("Ben,1 0", Problem.bad_level),
+    ("Ben,99999999999999999999", Problem.bad_level),
+    (" Ada ,4", Problem.repeated_name),
+  )
+  expect parse("Ada,2\n\n{line}\nCleo\n") fails Invalid.line(3, expected)
+}
+
+test "a line that isn't UTF-8 is bad, but doesn't hide an earlier bad line" {
+  latin1: List<u8> = ['Z', 'o', 0xeb, ',', '2']
+  expect parse(concat(["Ada,2\n", latin1])) fails Invalid.line(2, :not_utf8)
+  expect parse(concat(["Ada\n", latin1])) fails Invalid.line(1, :no_comma)
+}
+
+test "names that differ at all can share a class" {
+  expect parse("Emma,1\nemma,1\nZoë,1\nZoe\u{308},1\nJo B,1\nJo  B,1").size == 6
+}
+
+test "a class has up to 40 children, and a 41st child's line is bad" {
+  expect parse("\n{numbered(40)}\n\n").size == 40
+  expect parse("\n{numbered(42)}") fails Invalid.line(42, :too_many)
+}
+
+test "any bytes are refused, or give children who read back the same" (noise: List<u8>) {
+  children = parse(concat(["Ada,2\n", noise, ",3"])) catch Invalid(_) { return }
+  expect parse(children.map(child => "{child.name},{child.level}\n").join("")) == children
+}
