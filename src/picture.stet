@@ -5,6 +5,8 @@ import vectors { vec2 }
 import ./curve { Vector }
 import ./field
 import ./grade { Grade }
+import ./lettering { Slot }
+import ./seating { Handout }
 import ./tangle { Tangle }
 import ./weave
 
@@ -57,6 +59,25 @@ pub proof fn only_the_key_tells_noodles_apart(a: Int, b: Int) {
 }
 
 pub fn draw(puzzle: Tangle, seed: Int, side: Side, paper: Paper) -> Text {
+  words = match side {
+    :sheet => "Name ______________________"
+    :key => "Answer key"
+  }
+
+  corner: Html = "<text x=\"267\" y=\"19\" font-size=\"5.5\" text-anchor=\"end\">{words}</text>"
+  on_paper(paper, "{draw_heading(puzzle, seed, side, corner)}{draw_tangle(puzzle, side)}").xml()
+}
+
+// A name takes the place of the line to write one on, and stops short of the title.
+const name_slot = Slot { x: 267.0, y: 19.0, anchor: :end, size: 5.5, room: 135.0 }
+
+pub fn draw_named_sheet(handout: Handout, paper: Paper) -> Html {
+  name = lettering.draw_name(handout.child.name, name_slot)
+  heading = draw_heading(handout.puzzle, handout.seed, :sheet, name)
+  on_paper(paper, "{heading}{draw_tangle(handout.puzzle, :sheet)}")
+}
+
+fn draw_tangle(puzzle: Tangle, side: Side) -> Html {
   rows = puzzle.noodles.size
   var forks = List<Html>(), noodles = List<Html>(), bowls = List<Html>()
   for row in 0..rows {
@@ -67,18 +88,21 @@ pub fn draw(puzzle: Tangle, seed: Int, side: Side, paper: Paper) -> Text {
     bowls.push(draw_bowl(row, rows, dish_color(side, owner)))
   }
 
+  "{forks}{noodles}{bowls}"
+}
+
+fn on_paper(paper: Paper, drawing: Html) -> Html {
   x = number((drawing_width - paper.width) / 2.0)
   y = number((drawing_height - paper.height) / 2.0)
   width = number(paper.width)
   height = number(paper.height)
-  page: Html = """
+  """
     <svg xmlns="http://www.w3.org/2000/svg" width="{width}mm" height="{height}mm" viewBox="{x} {y} {width} {height}" font-family="'Comic Sans MS', 'Chalkboard SE', 'DejaVu Sans', sans-serif" fill="{ink}" stroke-linejoin="round" stroke-width="{number(outline_width)}">
     {print_style(paper)}
     <rect x="{x}" y="{y}" width="{width}" height="{height}" fill="#ffffff"/>
-    {draw_heading(puzzle, seed, side)}{forks}{noodles}{bowls}</svg>
+    {drawing}</svg>
 
     """
-  page.xml()
 }
 
 fn number(value: F64) -> Text { value.to_fixed(2).without_trailing_zeros() }
@@ -98,20 +122,20 @@ pub fn caption(puzzle: Tangle, seed: Int) -> Text {
   facts.join(" · ")
 }
 
-fn draw_heading(puzzle: Tangle, seed: Int, side: Side) -> Html {
+fn draw_heading(puzzle: Tangle, seed: Int, side: Side, corner: Html) -> Html {
   answers = List.filled_by(puzzle.noodles.size, row => {
     "{row + 1}–{bowl_letters[puzzle.noodles[row].bowl]}"
   })
 
-  (corner, instruction) = match side {
-    :sheet => ("Name ______________________", "Trace each noodle from its fork to its bowl.")
-    :key => ("Answer key", answers.join(", "))
+  instruction = match side {
+    :sheet => "Trace each noodle from its fork to its bowl."
+    :key => answers.join(", ")
   }
 
   """
     <text x="12" y="19" font-size="8" font-weight="bold">Follow Your Own Noodle</text>
     <text x="12" y="26.5" font-size="4.5">{instruction}</text>
-    <text x="267" y="19" font-size="5.5" text-anchor="end">{corner}</text>
+    {corner}
     <text x="12" y="200" font-size="3.2">{caption(puzzle, seed)}</text>
 
     """

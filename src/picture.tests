@@ -1,4 +1,5 @@
 import ./maker
+import ./roster { Child }
 import ./samples
 
 fn swapped(side: Side, paper: Paper = :letter) -> Text {
@@ -34,4 +35,14 @@ test "either paper prints at true size, with the drawing centered" {
   expect swapped(:sheet, :a4).contains(`width="297mm" height="210mm" viewBox="-9 0 297 210"`)
   expect swapped(:sheet, :letter)
     .contains(`width="279.4mm" height="215.9mm" viewBox="-0.2 -2.95 279.4 215.9"`)
+}
+
+test "a child's sheet is the usual one, with the name in place of the line for it" {
+  paper = each(Paper.all)
+  [handout] = seating.deal([Child { name: "Zoë", level: 2 }], 7) else panic("one child, one sheet")
+  usual = draw(maker.make(2, 7000), 7000, :sheet, paper)
+  blank = `font-size="5.5" text-anchor="end">Name ______________________<`
+  named =
+    `font-size="5.50" text-anchor="end" lengthAdjust="spacingAndGlyphs" xml:space="preserve">Zoë<`
+  expect draw_named_sheet(handout, paper).text() == usual.replace(blank, named)
 }
