@@ -77,6 +77,38 @@ pub fn draw_named_sheet(handout: Handout, paper: Paper) -> Html {
   on_paper(paper, "{heading}{draw_tangle(handout.puzzle, :sheet)}")
 }
 
+// They go two across, since thirty Ws in 3 mm type are wider than a third of the page.
+pub const keys_per_page = 6
+
+pub fn draw_small_keys(handouts: [Handout], paper: Paper) -> Html {
+  require handouts.size <= keys_per_page
+
+  var keys = List<Html>()
+  for i, handout in handouts {
+    keys.push(draw_small_key(handout, 12 + 130 * (i % 2), 12 + 63 * (i / 2)))
+  }
+
+  on_paper(paper, "{keys}")
+}
+
+// There's room for the longest name in type of 3.2 mm.
+const small_name_slot = Slot { x: 2.5, y: 6.0, anchor: :start, size: 4.5, room: 120.0 }
+
+fn draw_small_key(handout: Handout, x: Int, y: Int) -> Html {
+  level = Grade.of(handout.puzzle).level()
+  """
+    <g class="key" transform="translate({x},{y})">
+    <rect width="125" height="60" rx="2" fill="none" stroke="{ink}" stroke-width="0.2"/>
+    {lettering.draw_name(handout.child.name, small_name_slot)}
+    <g class="tangle" transform="translate(24.8,0.2) scale(0.27)">
+    {draw_tangle(handout.puzzle, :key)}</g>
+    <text x="2.5" y="57.8" font-size="3.2">{answers(handout.puzzle)}</text>
+    <text x="122.5" y="57.8" font-size="3.2" text-anchor="end">Level {level} of {grade.hardest} · seed {handout.seed}</text>
+    </g>
+
+    """
+}
+
 fn draw_tangle(puzzle: Tangle, side: Side) -> Html {
   rows = puzzle.noodles.size
   var forks = List<Html>(), noodles = List<Html>(), bowls = List<Html>()
@@ -122,14 +154,18 @@ pub fn caption(puzzle: Tangle, seed: Int) -> Text {
   facts.join(" · ")
 }
 
-fn draw_heading(puzzle: Tangle, seed: Int, side: Side, corner: Html) -> Html {
-  answers = List.filled_by(puzzle.noodles.size, row => {
+fn answers(puzzle: Tangle) -> Text {
+  pairs = List.filled_by(puzzle.noodles.size, row => {
     "{row + 1}–{bowl_letters[puzzle.noodles[row].bowl]}"
   })
 
+  pairs.join(", ")
+}
+
+fn draw_heading(puzzle: Tangle, seed: Int, side: Side, corner: Html) -> Html {
   instruction = match side {
     :sheet => "Trace each noodle from its fork to its bowl."
-    :key => answers.join(", ")
+    :key => answers(puzzle)
   }
 
   """

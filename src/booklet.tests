@@ -1,0 +1,61 @@
+import ./audit
+import ./grade { Level }
+import ./maker
+import ./roster { Child }
+import ./svg { Element }
+
+fn class_of(levels: [Level]) -> List<Handout> {
+  children =
+    List.filled_by(levels.size, seat => Child { name: "Child {seat + 1}", level: levels[seat] })
+  seating.deal(children, 7)
+}
+
+fn pages_of(booklet: Booklet) -> List<Element> {
+  svg.read(booklet.html.trim_prefix("<!doctype html>\n")).named("body")[0].children
+}
+
+fn words_of(element: Element) -> List<Text> { element.named("text").map(line => line.text) }
+
+test "there's a page for each child, and then one for every six keys" {
+  set_time_limit(120s)
+  (children, keys) = each((1, "1"), (6, "6"), (7, "6 1"), (12, "6 6"), (40, "6 6 6 6 6 6 4"))
+  booklet = draw(class_of(List.filled(children, 1)), "A class", :letter)
+  pages = pages_of(booklet)
+  expect booklet.pages == pages.size and pages.all(page => page.name == "svg")
+  expect pages[children..].map(page => "{page.groups("key").size}").join(" ") == keys
+
+  names = List.filled_by(children, seat => "Child {seat + 1}")
+  expect pages[..children].map(page => words_of(page)[2]) == names
+  expect pages.flat_map(page => page.groups("key")).map(key => words_of(key)[0]) == names
+}
+
+test "each child's sheet and key are the ones that the key's level and seed draw again" {
+  set_time_limit(120s)
+  paper = each(Paper.all)
+  levels: List<Level> = [2, 2, 1, 5, 3, 1, 4]
+  pages = pages_of(draw(class_of(levels), "A class", paper))
+  keys = pages.flat_map(page => page.groups("key"))
+  expect keys.size == levels.size
+
+  for seat, key in keys {
+    [name, answers, foot] = words_of(key) else panic("a key has three lines")
+    seed = foot.strip_prefix("Level {levels[seat]} of 10 · seed ")?.to_int() else panic("no seed")
+    puzzle = maker.make(levels[seat], seed)
+    usual_sheet = picture.draw(puzzle, seed, :sheet, paper)
+    usual_key = picture.draw(puzzle, seed, :key, paper)
+    audit.check_pages(usual_sheet, usual_key)
+
+    expect key.groups("tangle")[0].children == svg.read(usual_key).named("g")
+    expect answers == words_of(svg.read(usual_key))[1]
+
+    // The name is the fifth thing on a sheet, and nothing else differs.
+    var sheet = svg.read(usual_sheet)
+    sheet.children[4] = pages[seat].children[4]
+    expect pages[seat] == sheet and sheet.children[4].text == name
+  }
+}
+
+test "the file needs no script, and no other file" {
+  html = draw(class_of([1]), "A class", :a4).html
+  expect not ["<script", "<link", "<img", "href", "src=", "url("].any(word => html.contains(word))
+}
