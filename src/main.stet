@@ -1,9 +1,12 @@
 // The command line. This is the only module that reaches outside the program.
 import cli
 import io
+import ./booklet
 import ./grade { Grade, Level }
 import ./maker
 import ./picture { Paper, Side }
+import ./roster
+import ./seating { ClassSeed }
 import ./tangle { Tangle }
 
 // Makes tangled-noodle tracing sheets as SVG.
@@ -12,10 +15,15 @@ data Options {
   paper: Paper = :letter,  // the paper size
   command: Command,
 }
+  where not (command is :class(_, _)) or (seed else 0) <= seating.max_class_seed,
+    "--seed can't be above 999999999 for a class"
 
 type Command =
   | sheet(SheetOptions)                  // make one sheet, or its key
   | pack(folder: cli.File, PackOptions)  // save a sheet and a key for each level
+  // save a class's named sheets and their keys, as one file to print
+  // example: noodle class kids.txt week, where each line of kids.txt is like `Mary Jo, 2`
+  | class(roster: cli.File, folder: cli.File)
 
 data SheetOptions {
   level: Level?,   // from 1, the easiest, to 10 (default: 3, except with --key)
@@ -78,6 +86,7 @@ spec fn is_asked_for(options: Options, level: Int, seed: Int, side: Side, paper:
   paper == options.paper and (options.seed else seed) == seed and match options.command {
     :sheet(sheet) => level == (sheet.level else 3) and (side is :key) == sheet.key
     :pack(_, pack) => pack.from <= level <= pack.to
+    :class(_, _) => false  // Its pages are drawn by `booklet.draw`.
   }
 }
 
@@ -123,10 +132,36 @@ fn save_levels(folder: Path, options: PackOptions, seed: Seed, paper: Paper, edi
   }
 }
 
+type UnreadableRoster { cause: io.Error }
+type UnsavedClass { name: Text, cause: io.Error }
+
+fn make_class(roster_file: Path, folder: Path, seed: ClassSeed, paper: Paper) {
+  contents = io.read(roster_file) catch cause { fail UnreadableRoster { cause } }
+  handouts = seating.deal(roster.parse(contents), seed)
+  drawn = booklet.draw(handouts, "Follow Your Own Noodle, class {seed}", paper)
+
+  name = "class-{seed}.html"
+  {
+    io.make_folders(folder)
+    io.save("{folder}/{name}", drawn.html)
+  } catch cause {
+    fail UnsavedClass { name, cause }
+  }
+
+  io.with_stdout(add => {
+    for handout in handouts {
+      add("{handout.child.name} · {picture.caption(handout.puzzle, handout.seed)}\n")
+    }
+
+    add("Saved {name}, {drawn.pages} pages\n")
+  })
+}
+
 fn run(options: Options, seed: Seed) {
   match options.command {
     :sheet(sheet) => make_sheet(sheet, seed, options.paper)
     :pack(folder, pack) => make_pack(folder.path(), pack, seed, options.paper)
+    :class(file, folder) => make_class(file.path(), folder.path(), seed, options.paper)
   }
 }
 
@@ -152,6 +187,13 @@ fn main() -> u8 {
         1,
         "noodle: seed {seed} gave no clear tangle at level {missing.level}; try another",
       )
+      seating.OutOfSeeds(left_out) => io.report(
+        1,
+        "noodle: seed {seed} ran out of puzzles before {left_out.name} had one; try another",
+      )
+      UnreadableRoster(unread) => io.report(2, "noodle: can't read the roster: {unread.cause}")
+      roster.Invalid(reason) => io.report(2, "noodle: {reason}")
+      UnsavedClass(unsaved) => io.report(3, "noodle: can't save {unsaved.name}: {unsaved.cause}")
       io.Error(reason) => io.report(3, "noodle: {reason}")
     }
   }

@@ -35,6 +35,8 @@ test "a wrong command line exits with 2, and prints no picture" with scenarios {
     "sheet --key",
     "pack",
     "pack week --from 3 --to 2",
+    "class",
+    "class kids.txt",
   )
   with_tool(() => {
     outcome = run_command(arguments)
@@ -144,4 +146,160 @@ test "a pack is on the paper that was asked for" with scenarios {
 
 test "two packs can be made in one folder at the same time" with scenarios {
   with_tool(() => check_concurrent("pack week --to 1 --seed 1", "pack week --to 1 --seed 2"))
+}
+
+const kids = "Ada, 2\nBen, 2\nCleo, 1\nDev, 5\n"
+
+fn class_file(contents: Str, seed: ClassSeed, paper: Paper = :letter) -> Text {
+  handouts = seating.deal(roster.parse(contents), seed)
+  booklet.draw(handouts, "Follow Your Own Noodle, class {seed}", paper).html
+}
+
+fn has_folder(name: Str) -> Bool {
+  scenarios.main_host().edit_disk(disk => disk.folders.has(name))
+}
+
+test "a class is saved as one file, which replaces an old one, and is then listed" with scenarios {
+  set_time_limit(120s)
+  with_tool(() => {
+    write_file("kids.txt", kids)
+    write_file("week/class-7.html", "last week's")
+    expect run_command("class kids.txt week --seed 7") == CommandResult {
+      stdout: """
+        Ada · Level 2 of 10 · 4 crossings · 72 cm of noodle · score 92 · seed 7000
+        Ben · Level 2 of 10 · 4 crossings · 72 cm of noodle · score 92 · seed 7004
+        Cleo · Level 1 of 10 · 2 crossings · 49 cm of noodle · score 59 · seed 7005
+        Dev · Level 5 of 10 · 9 crossings · 112 cm of noodle · score 157 · seed 7006
+        Saved class-7.html, 5 pages
+
+        """,
+    }
+
+    expect read_file("week/class-7.html") == class_file(kids, 7)
+  })
+}
+
+test "a seventh child's key goes on a second page" with scenarios {
+  with_tool(() => {
+    write_file("kids.txt", "Ada,1\nBen,1\nCleo,1\nDev,1\nEli,1\nFay,1\nGus,1\n")
+    expect run_command("class kids.txt week --seed 0") == CommandResult {
+      stdout: """
+        Ada · Level 1 of 10 · 1 crossing · 50 cm of noodle · score 55 · seed 0
+        Ben · Level 1 of 10 · 2 crossings · 49 cm of noodle · score 59 · seed 2
+        Cleo · Level 1 of 10 · 1 crossing · 49 cm of noodle · score 54 · seed 4
+        Dev · Level 1 of 10 · 2 crossings · 49 cm of noodle · score 59 · seed 7
+        Eli · Level 1 of 10 · 1 crossing · 50 cm of noodle · score 55 · seed 8
+        Fay · Level 1 of 10 · 2 crossings · 50 cm of noodle · score 60 · seed 10
+        Gus · Level 1 of 10 · 1 crossing · 49 cm of noodle · score 54 · seed 11
+        Saved class-0.html, 9 pages
+
+        """,
+    }
+
+    expect has_folder("week")
+  })
+}
+
+test "a class can have the largest seed, A4 paper and names of any kind" with scenarios {
+  set_time_limit(120s)
+  long = "é".repeat(30)
+  contents = "\u{feff}Zoë,3\r\n\r\n  Mary Jo ,  1 \r\nTom & <Jo>,4\r\n{long},2"
+  with_tool(() => {
+    write_file("kids.txt", contents)
+    expect run_command("class kids.txt a/week --seed 999999999 --paper a4") == CommandResult {
+      stdout: """
+        Zoë · Level 3 of 10 · 5 crossings · 74 cm of noodle · score 99 · seed 999999999000
+        Mary Jo · Level 1 of 10 · 1 crossing · 49 cm of noodle · score 54 · seed 999999999004
+        Tom & <Jo> · Level 4 of 10 · 7 crossings · 96 cm of noodle · score 131 · seed 999999999007
+        {long} · Level 2 of 10 · 3 crossings · 71 cm of noodle · score 86 · seed 999999999010
+        Saved class-999999999.html, 5 pages
+
+        """,
+    }
+
+    expect read_file("a/week/class-999999999.html") == class_file(contents, 999_999_999, :a4)
+  })
+}
+
+test "a class's random seed is in its file's name, and makes it again" with scenarios {
+  with_tool(() => {
+    write_file("kids.txt", "Ada,1\n")
+    list = run_command("class kids.txt week").stdout
+    (_, some(rest)) = list.cut_text("Saved class-") else panic("the list names the file")
+    expect run_command("class kids.txt week --seed {rest.cut('.').0}").stdout == list
+  })
+}
+
+test "a wrong roster exits with 2, and nothing is made or printed" with scenarios {
+  crowd = List.filled_by(41, i => "Child {i + 1},1\n").join("")
+  (contents, message) = each(
+    ("Ada,2\n\nBen,11\nCleo\n", "line 3: the level isn't a whole number from 1 to 10"),
+    ("Emma,2\nBen,1\n Emma ,4\n", "line 3: an earlier child has the same name"),
+    (crowd[..], "line 41: a class can't have more than 40 children"),
+    ("\n", "the roster is empty"),
+  )
+  with_tool(() => {
+    write_file("kids.txt", contents)
+    expect run_command("class kids.txt week --seed 7")
+      == CommandResult { exit_code: 2, stderr: "noodle: {message}\n" }
+    expect not has_folder("week")
+  })
+}
+
+test "a roster that can't be read exits with 2" with scenarios {
+  with_tool(() => {
+    expect run_command("class kids.txt week") == CommandResult {
+      exit_code: 2,
+      stderr: "noodle: can't read the roster: \"kids.txt\": no such file or folder\n",
+    }
+
+    expect not has_folder("week")
+  })
+}
+
+test "a class's seed can't be above 999999999, though a sheet's can" with scenarios {
+  with_tool(() => {
+    write_file("kids.txt", "Ada,2\n")
+    expect run_command("class kids.txt week --seed 1000000000") == CommandResult {
+      exit_code: 2,
+      stderr: "noodle: --seed can't be above 999999999 for a class (see --help)\n",
+    }
+
+    expect not has_folder("week")
+    expect run_command("sheet --level 1 --seed 999999999999").exit_code == 0
+  })
+}
+
+test "a class that can't be saved exits with 3, names its file and prints no list" with scenarios {
+  obstacle = each("week", "week/class-7.html/note")
+  with_tool(() => {
+    write_file("kids.txt", "Ada,2\n")
+    write_file(obstacle, "in the way\n")
+    outcome = run_command("class kids.txt week --seed 7")
+    expect outcome.exit_code == 3 and outcome.stdout == ""
+    expect outcome.stderr.starts_with("noodle: can't save class-7.html: ")
+  })
+}
+
+test "a class whose list nobody reads is saved, and ends quietly with 141" with scenarios {
+  with_tool(() => {
+    write_file("kids.txt", "Ada,1\n")
+    expect run_unread("class kids.txt week --seed 7") == CommandResult { exit_code: 141 }
+    expect read_file("week/class-7.html") == class_file("Ada,1\n", 7)
+  })
+}
+
+test "two classes can be made in one folder at the same time" with scenarios {
+  with_tool(() => {
+    write_file("a.txt", "Ada,1\n")
+    write_file("b.txt", "Ben,1\n")
+    check_concurrent("class a.txt week --seed 1", "class b.txt week --seed {each(1, 2)}")
+  })
+}
+
+test "the help has an example of a class" with scenarios {
+  with_tool(() => {
+    help = run_command(each("--help", "class --help")).stdout
+    expect help.contains("class kids.txt week") and help.contains("Mary Jo, 2")
+  })
 }
