@@ -1,5 +1,5 @@
 #!/bin/sh
-# A pack saves the same files whatever becomes of its list of levels, and then ends as `sheet` does
+# A pack or a class saves the same files whatever becomes of its list, and then ends as `sheet` does
 # when it can't print.
 set -eu
 
@@ -9,6 +9,9 @@ Level 1 of 10 · 2 crossings · 49 cm of noodle · score 59 · seed 7
 Level 2 of 10 · 3 crossings · 71 cm of noodle · score 86 · seed 7
 Level 3 of 10 · 6 crossings · 85 cm of noodle · score 115 · seed 7
 END
+
+printf 'Ada,2\nBen,1\n' > kids.txt
+"$PROGRAM" class kids.txt read-class --seed 7 > class-list
 
 # Prints to descriptor 4, which takes nothing. The arguments are a name and the right exit code.
 check_unprinted() {
@@ -21,6 +24,12 @@ check_unprinted() {
   diff -r read "$1"
   [ "$code" -eq "$2" ]
   diff sheet-error "$1-error"
+
+  code=0
+  "$PROGRAM" class kids.txt "$1-class" --seed 7 >&4 2> class-error || code=$?
+  diff -r read-class "$1-class"
+  [ "$code" -eq "$2" ]
+  diff sheet-error class-error
 
   # A page that can't be saved keeps its own message and exit code.
   mkdir -p "$1-blocked/key-7-02.svg"

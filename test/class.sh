@@ -1,0 +1,92 @@
+#!/bin/sh
+# Prints the largest class from a real browser, on each paper, and has the browser measure its words.
+set -eu
+
+if ! command -v chromium > /dev/null; then
+  echo "Chromium isn't installed" > "$SKIP_FILE"
+  exit 0
+fi
+
+browse() {
+  chromium --headless --no-sandbox --disable-background-networking --user-data-dir=profile "$@"
+}
+
+thirty() { for _ in $(seq 30); do printf %s "$1"; done; }
+
+# The first child has six forks, and so the longest answers and the tallest drawing.
+{
+  echo "$(thirty W),9"
+  for letter in @ i Œ Щ ص 李 Ǆ ‱ ﷽ 🍝 😴; do echo "$(thirty "$letter"),2"; done
+  printf '%s,1\n' Zoë 'Tom & <Jo>' 'Mary   Jo' '&amp;' '</svg><!--' "\"Bo\" O'Neil"
+  seq -f 'Child %g,1' 19 40
+} > kids.txt
+
+# This replaces the page with a line for each fault, and then the names that the pages show.
+cat > measure.html <<'END'
+<script>
+const mm = 96 / 25.4, lines = [];
+const box = element => element.getBoundingClientRect();
+const touch = (a, b) => a.left < b.right && b.left < a.right && a.top < b.bottom && b.top < a.bottom;
+const isInside = (a, b, margin) =>
+  Math.min(a.left - b.left, b.right - a.right, a.top - b.top, b.bottom - a.bottom) >= margin * mm;
+
+function checkClear(text, margin) {
+  const page = text.closest("svg");
+  if (!isInside(box(text), box(page), margin)) lines.push(`near the edge: ${text.textContent}`);
+  for (const other of page.querySelectorAll("text, .fork, .noodle, .bowl")) {
+    if (other != text && touch(box(text), box(other))) lines.push(`touches: ${text.textContent}`);
+  }
+}
+
+// Spaces that the browser has collapsed aren't counted among a text's characters.
+function show(name) {
+  const isWhole = name.getNumberOfChars() == name.textContent.length;
+  lines.push(isWhole ? name.textContent : `lost spaces: ${name.textContent}`);
+}
+
+for (const name of document.querySelectorAll("svg > text:nth-of-type(3)")) {
+  checkClear(name, 5);
+  show(name);
+}
+
+const keys = [...document.querySelectorAll(".key")];
+for (const key of keys) {
+  const frame = box(key.querySelector("rect"));
+  if (!isInside(box(key), box(key.closest("svg")), 10)) lines.push("a key is near the edge");
+  if (keys.some(other => other != key && touch(box(key), box(other)))) lines.push("keys touch");
+  for (const part of key.querySelectorAll(":scope > text, .tangle")) {
+    if (!isInside(box(part), frame, 0)) lines.push("a key is out of its frame");
+  }
+
+  for (const text of key.querySelectorAll(":scope > text")) {
+    checkClear(text, 10);
+    const size = parseFloat(getComputedStyle(text).fontSize) * text.getScreenCTM().d / mm;
+    if (size < 3) lines.push(`too small: ${text.textContent}`);
+  }
+
+  show(key.querySelector("text"));
+}
+
+document.body.textContent = `\nBEGIN\n${lines.join("\n")}\nEND\n`;
+</script>
+END
+
+# The arguments are a paper, and its size to the nearest millimeter.
+check_paper() {
+  "$PROGRAM" class kids.txt "$1" --seed 999999999 --paper "$1" > list
+  [ "$(tail -n 1 list)" = "Saved class-999999999.html, 47 pages" ]
+  [ "$(ls "$1")" = class-999999999.html ]
+
+  browse --print-to-pdf="$1.pdf" "$1/class-999999999.html" >&2
+  grep -a '^/MediaBox' "$1.pdf" | awk '{ printf "%.0f x %.0f\n", $4 * 25.4 / 72, $5 * 25.4 / 72 }' \
+    > printed
+  for _ in $(seq 47); do echo "$2"; done | diff - printed
+
+  cat "$1/class-999999999.html" measure.html > measured.html
+  browse --dump-dom measured.html \
+    | sed '1,/^BEGIN$/d; /^END$/,$d; s/&lt;/</g; s/&gt;/>/g; s/&amp;/\&/g' > shown
+  cut -d , -f 1 kids.txt kids.txt | diff - shown
+}
+
+check_paper letter '279 x 216'
+check_paper a4 '297 x 210'
