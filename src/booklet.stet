@@ -11,6 +11,16 @@ const style: Html =
   "<style>body \{ margin: 0 } svg \{ display: block } svg + svg \{ break-before: page }</style>"
 
 pub fn draw(handouts: [Handout], title: Str, paper: Paper) -> Booklet {
+  // Each child's sheet is drawn once, on the paper that was asked for.
+  claim picture.draw_named_sheet.calls.size == handouts.size
+  claim every handout in handouts {
+    any picture.draw_named_sheet(drawn, used) returned _ {
+      identical(drawn, handout) and used == paper
+    }
+  }
+
+  claim result.pages == handouts.size + (handouts.size + 5) / 6
+
   var pages = List<Html>()
   for handout in handouts { pages.push(picture.draw_named_sheet(handout, paper)) }
   for group in handouts.chunks(picture.keys_per_page) {

@@ -47,7 +47,7 @@ const default_level = 3
 // A random seed is short enough to copy from the foot of a sheet.
 const random_seeds = 1_000_000
 
-// Whatever command draws a page, it's one that the command line asked for, and has no loner.
+// A page of `sheet` or `pack` is one that the command line asked for, and has no loner.
 claim before picture.draw(puzzle, seed, side, paper) {
   any cli.read<Options>(_, _, _, _, _) returned options {
     is_asked_for(options, Grade.of(puzzle).level(), seed, side, paper)
@@ -67,6 +67,23 @@ claim before picture.draw(puzzle, seed, _, _) {
 claim before picture.draw(puzzle, seed, side, _) {
   if side is :key { was_named(puzzle, seed) or has_its_sheet(puzzle, seed) }
 }
+
+// A class's pages are those that were dealt to the roster's children, with the seed and on the
+// paper that were asked for. Its keys are drawn nowhere but with its sheets.
+claim before booklet.draw(handouts, _, paper) {
+  any cli.read<Options>(_, _, _, _, _) returned options {
+    any seating.deal(children, seed) returned dealt {
+      options.command is :class(_, _)
+        and paper == options.paper
+        and (options.seed else seed) == seed
+        and identical(dealt, handouts)
+        and any roster.parse(_) returned listed { listed == children }
+    }
+  }
+}
+
+claim never uses picture.draw_named_sheet except [booklet.draw]
+claim never uses picture.draw_small_keys except [booklet.draw]
 
 spec fn was_named(puzzle: Tangle, seed: Int) -> Bool {
   any cli.read<Options>(_, _, _, _, _) returned options {
@@ -136,6 +153,11 @@ type UnreadableRoster { cause: io.Error }
 type UnsavedClass { name: Text, cause: io.Error }
 
 fn make_class(roster_file: Path, folder: Path, seed: ClassSeed, paper: Paper) {
+  // Nothing is made until every child has a puzzle, and nothing is printed until the file is saved.
+  claim before io.make_folders(_, _) { seating.deal returned _ }
+  claim before io.save(_, _, _) { seating.deal returned _ and io.printed() == [] }
+  claim io.printed() == [] or io.save returned _
+
   contents = io.read(roster_file) catch cause { fail UnreadableRoster { cause } }
   handouts = seating.deal(roster.parse(contents), seed)
   drawn = booklet.draw(handouts, "Follow Your Own Noodle, class {seed}", paper)
@@ -166,8 +188,9 @@ fn run(options: Options, seed: Seed) {
 }
 
 fn main() -> u8 {
-  // The exit code is 1 just when no clear tangle was found.
-  claim (result == 1) == (maker.make failed _)
+  // The exit code is 1 just when a class's seeds ran out, or another command found no clear tangle.
+  claim (result == 1)
+    == if seating.deal called { seating.deal failed _ } else { maker.make failed _ }
 
   options = cli.read<Options>("noodle") catch e { return cli.report(e) }
 
