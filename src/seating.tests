@@ -22,9 +22,9 @@ test "the last seed can be used, and then the seeds have run out" {
   expect deal_from(children, 0, 2) fails OutOfSeeds { name: "Child 2" }
 }
 
-// The answers, such as "1–B", as a teacher reads them from the key of a level and a seed.
-fn answers(level: Level, seed: Int) -> Set<Text> {
-  key = picture.draw(maker.make(level, seed), seed, :key, :letter)
+// The answers, such as "1–B", as a teacher reads them from the key.
+fn answers(puzzle: Tangle) -> Set<Text> {
+  key = picture.draw(puzzle, 0, :key, :letter)
   (_, some(rest)) = key.cut_text(">1–") else panic("a key has answers")
   Set.of("1–{rest.cut('<').0}".split(',').map(answer => "{answer.trim()}"))
 }
@@ -45,10 +45,14 @@ test "a seed is passed over just when its key shares an answer with the neighbor
 
   var seed = 1000 * class_seed, taken = Set<Text>()
   for handout in handouts {
-    level = handout.child.level
-    while answers(level, seed).has_any(taken) { seed += 1 }
-    expect handout.seed == seed and handout.puzzle.noodles == maker.make(level, seed).noodles
-    taken = answers(level, seed)
+    var puzzle = maker.make(handout.child.level, seed)
+    while answers(puzzle).has_any(taken) {
+      seed += 1
+      puzzle = maker.make(handout.child.level, seed)
+    }
+
+    expect handout.seed == seed and handout.puzzle.noodles == puzzle.noodles
+    taken = answers(puzzle)
     seed += 1
   }
 }
