@@ -1,7 +1,11 @@
 # Notes
 
 ## Open questions
-None.
+- What should happen when two children's seeds can't both be kept without breaking rule 11? That's
+  so if they sit side by side and their puzzles share an answer. It can also be so with children
+  between them, if those all have levels 1 to 4, where there are few answers to choose from. The
+  ticket doesn't say, so rule 11 stands: a message names both, nothing is saved, and the exit code
+  is 1. The teacher can move one of them, or take a seed off.
 
 ## What must always hold
 1. Each fork leads to exactly one bowl, and no two forks share a bowl.
@@ -19,11 +23,14 @@ None.
 10. At every gap, the nearest loose end is the one where the same noodle carries on: from either
     end of a gap, its own other end is nearer than any end of another gap.
 11. Copying from a neighbor never gets a right answer: on two sheets in a row of a class, no fork
-    number leads to the same bowl letter.
+    number leads to the same bowl letter. That goes for children with seeds too.
 12. Each child gets exactly one sheet, at the roster's level, and it keeps every rule that other
     sheets do.
 13. The key with a child's name shows that child's tangle, which `sheet --key` draws again from the
     level and the seed at its foot. Rules about sizes are for sheets, and not for these small keys.
+14. In a saved class, a child whose line has a seed has the very puzzle that `sheet` draws for that
+    level and seed, and the key to it.
+15. A roster with no seeds gives the same file and list as it did before lines could have them.
 
 ## Other rules
 - A noodle may loop over itself. That counts as a crossing, and keeps the same rules.
@@ -40,8 +47,13 @@ None.
 - A pack's files are `sheet-SEED-LEVEL.svg` and `key-SEED-LEVEL.svg`, so packs can share a folder. A
   file of the same name is replaced.
 - The maker gives up after 200 discarded drafts, and never hands out a tangle that breaks a rule.
-- In a roster, only plain spaces are ignored around a name or a level. A tab there makes the line
-  bad, though a line of nothing but spaces and tabs is blank. A level is written in digits alone.
+- In a roster, only plain spaces are ignored around a name, a level or a seed. A tab there makes the
+  line bad, though a line of nothing but spaces and tabs is blank. A level or a seed is written in
+  digits alone, and may begin with zeros.
+- A child without a seed passes over any puzzle after which the children up to the next one with a
+  seed couldn't all keep rule 11. So a seed on one line can change the puzzles on earlier lines.
+- A child with a seed uses up none of the class's. So two children who aren't neighbors may have the
+  same puzzle, whether both asked for it or just one.
 - Two names are exactly alike only if they have the same code points, so `Emma` and `emma` can share
   a class. Spaces inside a name are kept.
 - A line that isn't UTF-8 is a bad line like any other.
