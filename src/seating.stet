@@ -1,4 +1,5 @@
 // Gives each child of a class a puzzle that shares no answer with a neighbor's.
+import ./answers
 import ./grade { Grade, Level }
 import ./maker
 import ./roster { Child }
@@ -63,19 +64,14 @@ fn first_fit(child: Child, first: Int, end: Int, neighbor: read Tangle?) -> Hand
     invariant are_unfit(first, seed, child.level, neighbor)
 
     puzzle = maker.make(child.level, seed) catch maker.NoTangleFound(_) { continue }
-    if neighbor is some(other) and share_an_answer(other, puzzle) { continue }
+    if neighbor is some(other) and answers.share_one(answers.of(other), answers.of(puzzle)) {
+      continue
+    }
 
     return Handout { child, seed, puzzle }
   }
 
   none
-}
-
-// A fork that only one of the sheets has can't be copied.
-fn share_an_answer(one: Tangle, other: Tangle) -> Bool {
-  any row in 0..min(one.noodles.size, other.noodles.size) {
-    one.noodles[row].bowl == other.noodles[row].bowl
-  }
 }
 
 spec fn is_made_by(puzzle: Tangle, level: Level, seed: Int) -> Bool {

@@ -23,7 +23,7 @@ test "the last seed can be used, and then the seeds have run out" {
 }
 
 // The answers, such as "1–B", as a teacher reads them from the key.
-fn answers(puzzle: Tangle) -> Set<Text> {
+fn printed_answers(puzzle: Tangle) -> Set<Text> {
   key = picture.draw(puzzle, 0, :key, :letter)
   (_, some(rest)) = key.cut_text(">1–") else panic("a key has answers")
   Set.of("1–{rest.cut('<').0}".split(',').map(answer => "{answer.trim()}"))
@@ -46,13 +46,13 @@ test "a seed is passed over just when its key shares an answer with the neighbor
   var seed = 1000 * class_seed, taken = Set<Text>()
   for handout in handouts {
     var puzzle = maker.make(handout.child.level, seed)
-    while answers(puzzle).has_any(taken) {
+    while printed_answers(puzzle).has_any(taken) {
       seed += 1
       puzzle = maker.make(handout.child.level, seed)
     }
 
     expect handout.seed == seed and handout.puzzle.noodles == puzzle.noodles
-    taken = answers(puzzle)
+    taken = printed_answers(puzzle)
     seed += 1
   }
 }
