@@ -188,7 +188,7 @@ fn run(options: Options, seed: Seed) {
 }
 
 fn main() -> u8 {
-  // The exit code is 1 just when a class's seeds ran out, or another command found no clear tangle.
+  // The exit code is 1 just when a class can't be dealt, or another command found no clear tangle.
   claim (result == 1)
     == if seating.deal called { seating.deal failed _ } else { maker.make failed _ }
 
@@ -213,6 +213,14 @@ fn main() -> u8 {
       seating.OutOfSeeds(left_out) => io.report(
         1,
         "noodle: seed {seed} ran out of puzzles before {left_out.name} had one; try another",
+      )
+      seating.UnclearSeed(given) => io.report(
+        1,
+        "noodle: {given.name} can't have seed {given.seed}, which gives no clear tangle at level {given.level}",
+      )
+      seating.Clash(pair) => io.report(
+        1,
+        "noodle: {pair.earlier} and {pair.later} can't both keep their seeds, or two neighbors would share an answer; move one, or take a seed off",
       )
       UnreadableRoster(unread) => io.report(2, "noodle: can't read the roster: {unread.cause}")
       roster.Invalid(reason) => io.report(2, "noodle: {reason}")

@@ -4,7 +4,8 @@ import ./grade { Level }
 const max_children = 40
 const max_name_length = 30
 
-pub data Child { name: Text, level: Level }
+// A child with a seed is to have that very puzzle again.
+pub data Child { name: Text, level: Level, seed: Int? = none }
 
 pub table Problem | message: LogLine {
   not_utf8        | "it isn't UTF-8 text"

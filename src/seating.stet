@@ -1,8 +1,10 @@
 // Gives each child of a class a puzzle that shares no answer with a neighbor's.
 import ./answers
+import ./field { Rows }
 import ./grade { Grade, Level }
 import ./maker
 import ./roster { Child }
+import ./sketch
 import ./tangle { Tangle }
 
 pub const max_class_seed = 999_999_999
@@ -16,7 +18,16 @@ pub type Handout { pub readonly child: Child, pub readonly seed: Int, pub readon
   claim every row in 0..@puzzle.noodles.size { maker.crosses_another(@puzzle, row) }
   claim is_made_by(@puzzle, @child.level, @seed)
 
+// A child with a seed has a puzzle before the dealing starts, so that earlier ones can make way.
+type Seat = fresh(Child) | again(Handout)
+
 pub type OutOfSeeds { pub name: Text }
+
+// The seed on this child's line gives no clear tangle.
+pub type UnclearSeed { pub name: Text, pub level: Level, pub seed: Int }
+
+// With both of these children's seeds, two neighbors would share an answer.
+pub type Clash { pub earlier: Text, pub later: Text }
 
 pub fn deal(children: [Child], class_seed: ClassSeed) -> List<Handout> {
   claim if succeeds {
@@ -36,22 +47,52 @@ pub fn deal(children: [Child], class_seed: ClassSeed) -> List<Handout> {
 fn deal_from(children: [Child], first: Int, end: Int) -> List<Handout> {
   claim if succeeds { is_dealt(result, children, first, end) }
 
-  var handouts = List<Handout>()
-  for seat, child in children {
-    invariant is_dealt(handouts, children[..seat], first, end)
+  seats = children.map(seat_for)
+  var handouts = List<Handout>(), next = first
+  for place, seat in seats {
+    invariant is_dealt(handouts, children[..place], first, end)
 
-    handout = match handouts.last() {
-      some(neighbor) => first_fit(child, neighbor.seed + 1, end, neighbor.puzzle)
-      none => first_fit(child, first, end, none)
+    later = seats[place + 1..]
+    match seat {
+      :again(handout) => {
+        if shut_out(handout.puzzle, later) is some(other) {
+          fail Clash { earlier: handout.child.name, later: other.name }
+        }
+
+        handouts.push(handout)
+      }
+      :fresh(child) => {
+        found = match handouts.last() {
+          some(neighbor) => first_fit(child, next, end, neighbor.puzzle, later)
+          none => first_fit(child, next, end, none, later)
+        }
+
+        handout = found else fail OutOfSeeds { name: child.name }
+        next = handout.seed + 1
+        handouts.push(handout)
+      }
     }
-
-    handouts.push(handout else fail OutOfSeeds { name: child.name })
   }
 
   handouts
 }
 
-fn first_fit(child: Child, first: Int, end: Int, neighbor: read Tangle?) -> Handout? {
+fn seat_for(child: Child) -> Seat {
+  seed = child.seed else return :fresh(child)
+  puzzle = maker.make(child.level, seed) catch maker.NoTangleFound(_) {
+    fail UnclearSeed { name: child.name, level: child.level, seed }
+  }
+
+  :again(Handout { child, seed, puzzle })
+}
+
+fn first_fit(
+  child: Child,
+  first: Int,
+  end: Int,
+  neighbor: read Tangle?,
+  later: [Seat],
+) -> Handout? {
   claim if result is some(found) {
     found.child == child
       and first <= found.seed < end
@@ -68,7 +109,26 @@ fn first_fit(child: Child, first: Int, end: Int, neighbor: read Tangle?) -> Hand
       continue
     }
 
+    if shut_out(puzzle, later) is not none { continue }
+
     return Handout { child, seed, puzzle }
+  }
+
+  none
+}
+
+// The next child with a seed, if there's no way from this puzzle to theirs without two neighbors
+// sharing an answer.
+fn shut_out(puzzle: Tangle, later: [Seat]) -> Child? {
+  var between = List<Rows>()
+  for seat in later {
+    match seat {
+      :fresh(child) => between.push(sketch.plan_for(child.level).rows)
+      :again(handout) => {
+        is_linked = answers.can_link(answers.of(puzzle), between, answers.of(handout.puzzle))
+        return if is_linked { none } else { handout.child }
+      }
+    }
   }
 
   none

@@ -56,3 +56,94 @@ test "a seed is passed over just when its key shares an answer with the neighbor
     seed += 1
   }
 }
+
+// Each child is given as a level and a seed.
+fn class_with(lines: [(Level, Int?)]) -> List<Child> {
+  List.filled_by(lines.size, seat => {
+    Child { name: "Child {seat + 1}", level: lines[seat].0, seed: lines[seat].1 }
+  })
+}
+
+test "a child with a seed uses up none of the class's, even if it's one of them" {
+  expect seeds_of(deal(class_with([(1, 7001), (1, none), (1, none)]), 7)) == [7001, 7000, 7001]
+  expect seeds_of(deal(class_with([(1, none), (1, 7007), (1, none)]), 7)) == [7000, 7007, 7002]
+  expect seeds_of(deal_from(class_with([(1, none), (1, 7)]), 0, 1)) == [0, 7]
+}
+
+test "the children on both sides of one with a seed make way" {
+  // Seeds 7000, 7002 and 7008 have the same answers at level 1.
+  expect seeds_of(deal(class_with([(1, none), (1, 7008)]), 7)) == [7001, 7008]
+  expect seeds_of(deal(class_with([(1, 7008), (1, none)]), 7)) == [7008, 7001]
+}
+
+test "a child several seats earlier makes way, if nobody in between could" {
+  // No row of sheets with three forks goes from seed 7000's answers to seed 7008's.
+  expect seeds_of(deal(class_with([(2, none), (2, none), (2, 7008)]), 7)) == [7001, 7007, 7008]
+  expect seeds_of(deal(class_with([(2, none), (5, none), (2, 7008)]), 7))[0] == 7000
+}
+
+test "two seeds clash if neighbors would have to share an answer" {
+  (lines, later) = each<(List<(Level, Int?)>, Str)>(
+    ([(2, 7004), (2, 7004)], "Child 2"),
+    ([(2, 7000), (1, 7000)], "Child 2"),
+    ([(1, 7000), (1, none), (1, 7001)], "Child 3"),
+    ([(2, 7000), (3, none), (4, none), (2, 7008), (1, none)], "Child 4"),
+  )
+  expect deal(class_with(lines), 7) fails Clash { earlier: "Child 1", later }
+}
+
+test "children who aren't neighbors can have the same puzzle again" {
+  between = each(1, 2, 5)
+  seeds = seeds_of(deal(class_with([(2, 7004), (between, none), (2, 7004)]), 7))
+  expect seeds[0] == 7004 and seeds[2] == 7004
+}
+
+// Deals real puzzles by trial and error, and goes back a seat whenever it's stuck.
+type Model { keys: Map<(Int, Int), Set<Text>> = Map() }
+
+fn Model.key(edit self, level: Level, seed: Int) -> Set<Text> {
+  @keys.get_or_insert_by((level, seed), () => printed_answers(maker.make(level, seed)))
+}
+
+fn Model.deal(edit self, children: [Child], next: Int, taken: Set<Text>) -> List<Int>? {
+  child = children.first() else return []
+  if child.seed is some(seed) {
+    key = @key(child.level, seed)
+    if key.has_any(taken) { return none }
+    return [seed] + (try @deal(children[1..], next, key))
+  }
+
+  // Level 1 has two possible keys, and level 2 has six.
+  var seed = next, tried = List<Set<Text>>()
+  while tried.size < if child.level == 1 { 2 } else { 6 } {
+    key = @key(child.level, seed)
+    if not tried.has(key) {
+      if not key.has_any(taken) and @deal(children[1..], seed + 1, key) is some(rest) {
+        return [seed] + rest
+      }
+
+      tried.push(key)
+    }
+
+    seed += 1
+  }
+
+  none
+}
+
+// These levels have the fewest answers to choose from, and are the quickest to make.
+type TightLevel = Int where 1 <= it <= 2
+type AnySeed = Int where it >= 0
+
+test "a class has the earliest seeds that suit everyone, and is only refused if none do" (
+  lines: [(TightLevel, AnySeed?); 4],
+  class_seed: ClassSeed,
+) {
+  set_time_limit(120s)
+  children = class_with(lines.map(((level, seed)) => (level, seed)))
+  var model = Model {}
+  match model.deal(children, 1000 * class_seed, Set()) {
+    some(seeds) => expect seeds_of(deal(children, class_seed)) == seeds
+    none => expect deal(children, class_seed) fails Clash { .. }
+  }
+}
