@@ -55,6 +55,22 @@ test "each child's sheet and key are the ones that the key's level and seed draw
   }
 }
 
+test "a child with a seed has that very sheet, and the key to it" {
+  seed = each(0, 7004, Int.max_value())
+  children = [Child { name: "Ada", level: 1 }, Child { name: "Ben", level: 2, seed }]
+  pages = pages_of(draw(seating.deal(children, 9), "A class", :letter))
+  puzzle = maker.make(2, seed)
+
+  var sheet = svg.read(picture.draw(puzzle, seed, :sheet, :letter))
+  sheet.children[4] = pages[1].children[4]
+  expect pages[1] == sheet and sheet.children[4].text == "Ben"
+
+  key = pages[2].groups("key")[1]
+  usual_key = svg.read(picture.draw(puzzle, seed, :key, :letter))
+  expect key.groups("tangle")[0].children == usual_key.named("g")
+  expect words_of(key) == ["Ben", words_of(usual_key)[1], "Level 2 of 10 · seed {seed}"]
+}
+
 test "the file needs no script, and no other file" {
   html = draw(class_of([1]), "A class", :a4).html
   expect not ["<script", "<link", "<img", "href", "src=", "url("].any(word => html.contains(word))

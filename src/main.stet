@@ -23,6 +23,7 @@ type Command =
   | pack(folder: cli.File, PackOptions)  // save a sheet and a key for each level
   // save a class's named sheets and their keys, as one file to print
   // example: noodle class kids.txt week, where each line of kids.txt is like `Mary Jo, 2`
+  // to give a child the same sheet again, add the seed from its foot, as in `Ben, 2, 7004`
   | class(roster: cli.File, folder: cli.File)
 
 data SheetOptions {

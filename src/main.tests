@@ -230,12 +230,106 @@ test "a class's random seed is in its file's name, and makes it again" with scen
   })
 }
 
+test "a child with a seed has that puzzle again, in the usual place" with scenarios {
+  set_time_limit(120s)
+  with_tool(() => {
+    write_file("kids.txt", "Ada, 2\nBen, 2, 7004\nCleo, 1\nDev, 5\n")
+    expect run_command("class kids.txt week --seed 9") == CommandResult {
+      stdout: """
+        Ada · Level 2 of 10 · 4 crossings · 71 cm of noodle · score 91 · seed 9000
+        Ben · Level 2 of 10 · 4 crossings · 72 cm of noodle · score 92 · seed 7004
+        Cleo · Level 1 of 10 · 2 crossings · 48 cm of noodle · score 58 · seed 9001
+        Dev · Level 5 of 10 · 10 crossings · 118 cm of noodle · score 168 · seed 9003
+        Saved class-9.html, 5 pages
+
+        """,
+    }
+  })
+}
+
+test "the first child without a seed starts at the class's first" with scenarios {
+  set_time_limit(120s)
+  with_tool(() => {
+    write_file("kids.txt", "Dev, 5, 7006\nAda, 2\nBen, 2\n")
+    expect run_command("class kids.txt week --seed 11") == CommandResult {
+      stdout: """
+        Dev · Level 5 of 10 · 9 crossings · 112 cm of noodle · score 157 · seed 7006
+        Ada · Level 2 of 10 · 2 crossings · 71 cm of noodle · score 81 · seed 11000
+        Ben · Level 2 of 10 · 4 crossings · 71 cm of noodle · score 91 · seed 11005
+        Saved class-11.html, 4 pages
+
+        """,
+    }
+  })
+}
+
+test "a roster from a spreadsheet can leave its seeds blank" with scenarios {
+  with_tool(() => {
+    write_file("kids.txt", "\u{feff}Ada,1,\r\nBen,3, \r\n\r\n Zoë , 2 ,  0 \r\n")
+    expect run_command("class kids.txt week --seed 11 --paper a4") == CommandResult {
+      stdout: """
+        Ada · Level 1 of 10 · 1 crossing · 50 cm of noodle · score 55 · seed 11000
+        Ben · Level 3 of 10 · 5 crossings · 79 cm of noodle · score 104 · seed 11003
+        Zoë · Level 2 of 10 · 3 crossings · 71 cm of noodle · score 86 · seed 0
+        Saved class-11.html, 4 pages
+
+        """,
+    }
+  })
+}
+
+test "a seed from the class's own range doesn't move the others on" with scenarios {
+  with_tool(() => {
+    write_file("kids.txt", "Ada,2\nBen,2,15500\nCleo,3\n")
+    expect run_command("class kids.txt week --seed 15") == CommandResult {
+      stdout: """
+        Ada · Level 2 of 10 · 2 crossings · 71 cm of noodle · score 81 · seed 15000
+        Ben · Level 2 of 10 · 4 crossings · 71 cm of noodle · score 91 · seed 15500
+        Cleo · Level 3 of 10 · 5 crossings · 83 cm of noodle · score 108 · seed 15001
+        Saved class-15.html, 4 pages
+
+        """,
+    }
+  })
+}
+
+test "a child can have the largest seed" with scenarios {
+  with_tool(() => {
+    write_file("kids.txt", "Ada,1,9223372036854775807\n")
+    expect run_command("class kids.txt week --seed 8") == CommandResult {
+      stdout: """
+        Ada · Level 1 of 10 · 2 crossings · 49 cm of noodle · score 59 · seed 9223372036854775807
+        Saved class-8.html, 2 pages
+
+        """,
+    }
+  })
+}
+
+test "seeds that would let neighbors copy exit with 1, and nothing is made or printed"
+    with scenarios {
+  contents = each("Ada,2,7004\nBen,2,7004\n", "Cleo,1\nAda,2,7000\nDev,3\nBen,2,7008\n")
+  with_tool(() => {
+    write_file("kids.txt", contents)
+    expect run_command("class kids.txt week --seed 8") == CommandResult {
+      exit_code: 1,
+      stderr: "noodle: Ada and Ben can't both keep their seeds, or two neighbors would share an answer; move one, or take a seed off\n",
+    }
+
+    expect not has_folder("week")
+  })
+}
+
 test "a wrong roster exits with 2, and nothing is made or printed" with scenarios {
   crowd = List.filled_by(41, i => "Child {i + 1},1\n").join("")
-  (contents, message) = each(
+  bad_seed = "the seed isn't a whole number from 0 to 9223372036854775807"
+  (contents, message) = each<(Str, Text)>(
     ("Ada,2\n\nBen,11\nCleo\n", "line 3: the level isn't a whole number from 1 to 10"),
     ("Emma,2\nBen,1\n Emma ,4\n", "line 3: an earlier child has the same name"),
     (crowd[..], "line 41: a class can't have more than 40 children"),
+    ("Ada,2,7000\n\nBen,2,seed 7004\n", "line 3: {bad_seed}"),
+    ("Ada,2,7000\nBen,2,9223372036854775808\n", "line 2: {bad_seed}"),
+    ("Ada,2,\nBen,2,7004,\n", "line 2: there are more than two commas, and a name can't have one"),
     ("\n", "the roster is empty"),
   )
   with_tool(() => {
@@ -301,5 +395,6 @@ test "the help has an example of a class" with scenarios {
   with_tool(() => {
     help = run_command(each("--help", "class --help")).stdout
     expect help.contains("class kids.txt week") and help.contains("Mary Jo, 2")
+    expect help.contains("Ben, 2, 7004")
   })
 }

@@ -1,4 +1,5 @@
-// Reads a class's roster: one child to a line, in seating order, as in `Mary Jo, 2`.
+// Reads a class's roster: one child to a line, in seating order, as in `Mary Jo, 2` or, with a
+// seed, `Ben, 2, 7004`.
 import ./grade { Level }
 
 const max_children = 40
@@ -10,11 +11,13 @@ pub data Child { name: Text, level: Level, seed: Int? = none }
 pub table Problem | message: LogLine {
   not_utf8        | "it isn't UTF-8 text"
   no_comma        | "expected a name, a comma and a level, as in `Mary Jo, 2`"
-  extra_comma     | "there's more than one comma, and a name can't have one"
+  extra_comma     | "there are more than two commas, and a name can't have one"
   no_name         | "the name is missing"
   long_name       | "the name has more than 30 characters"
   control_in_name | "the name has a tab or another control character"
   bad_level       | "the level isn't a whole number from 1 to 10"
+  misplaced_level | "there's no level after the first comma, and a name can't have a comma"
+  bad_seed        | "the seed isn't a whole number from 0 to 9223372036854775807"
   repeated_name   | "an earlier child has the same name"
   too_many        | "a class can't have more than 40 children"
 }
@@ -55,16 +58,30 @@ pub fn parse(contents: [u8]) -> List<Child> {
 fn parse_child(line: [u8]) -> Child {
   text = line.utf8() else fail Problem.not_utf8
   (before, some(after)) = text.cut(',') else fail Problem.no_comma
-  if after.has(',') { fail Problem.extra_comma }
+  (level_text, seed_text) = after.cut(',')
+  if seed_text is some(rest) and rest.has(',') { fail Problem.extra_comma }
 
   name = before.trim_chars(" ")
   if name.is_empty() { fail Problem.no_name }
   if name.char_count() > max_name_length { fail Problem.long_name }
   if name.char_list().any(is_control) { fail Problem.control_in_name }
 
-  number = after.trim_chars(" ").parse_digits(10) else fail Problem.bad_level
+  number = level_text.trim_chars(" ").parse_digits(10) else {
+    // With a second comma, this may be the rest of a name, as in `Smith, Ben, 2`.
+    fail if seed_text is none { Problem.bad_level } else { Problem.misplaced_level }
+  }
+
   level = Level.of(number) else fail Problem.bad_level
-  Child { name, level }
+  Child { name, level, seed: parse_seed(seed_text else "") }
+}
+
+// A spreadsheet writes the comma even if there's no seed after it.
+fn parse_seed(text: Str) -> Int? {
+  digits = text.trim_chars(" ")
+  if digits.is_empty() { return none }
+
+  seed = digits.parse_digits(10) else fail Problem.bad_seed
+  seed
 }
 
 fn is_control(character: Char) -> Bool { Int(character) is 0..=0x1f | 0x7f..=0x9f }

@@ -8,6 +8,18 @@ test "a roster gives its children in order, without the spacing around them" {
   ]
 }
 
+test "a line may end with a second comma, and then a seed or nothing" {
+  (ending, seed) = each<(Str, Int?)>(
+    (",", none),
+    (" ,  \r", none),
+    (",0", 0),
+    (" ,  7004 \r", 7004),
+    (",000000000000000000000007", 7),
+    (",9223372036854775807", Int.max_value()),
+  )
+  expect parse("Ben,2{ending}\n") == [Child { name: "Ben", level: 2, seed }]
+}
+
 test "a roster with no child is empty" {
   expect parse(each("", "\n", "\u{feff}", "\u{feff} \r\n\n")) fails Invalid.empty
 }
@@ -22,8 +34,11 @@ test "the first bad line is reported, counting blank ones" {
   (line, expected) = each(
     ("Ben", Problem.no_comma),
     ("Ben 2", Problem.no_comma),
-    ("Smith, Ben, 2", Problem.extra_comma),
-    ("Ben,2,", Problem.extra_comma),
+    ("Smith, Ben, 2", Problem.misplaced_level),
+    ("Ben,,7004", Problem.misplaced_level),
+    ("Smith, Ben, 2, 7004", Problem.extra_comma),
+    ("Ben,2,,", Problem.extra_comma),
+    ("Ben,2,7004,", Problem.extra_comma),
     ("  ,2", Problem.no_name),
     ("B\ten,2", Problem.control_in_name),
     ("\tBen,2", Problem.control_in_name),
@@ -38,7 +53,17 @@ test "the first bad line is reported, counting blank ones" {
     ("Ben,2.5", Problem.bad_level),
     ("Ben,1 0", Problem.bad_level),
     ("Ben,99999999999999999999", Problem.bad_level),
+    ("Ben,11,7004", Problem.bad_level),
+    ("Ben,2,seed 7004", Problem.bad_seed),
+    ("Ben,2,-1", Problem.bad_seed),
+    ("Ben,2,+7", Problem.bad_seed),
+    ("Ben,2,7 004", Problem.bad_seed),
+    ("Ben,2,7e3", Problem.bad_seed),
+    ("Ben,2,\t", Problem.bad_seed),
+    ("Ben,2,9223372036854775808", Problem.bad_seed),
+    ("Ben,2,18446744073709551617", Problem.bad_seed),
     (" Ada ,4", Problem.repeated_name),
+    ("Ada,2,7004", Problem.repeated_name),
   )
   expect parse("Ada,2\n\n{line}\nCleo\n") fails Invalid.line(3, expected)
 }
@@ -60,5 +85,10 @@ test "a class has up to 40 children, and a 41st child's line is bad" {
 
 test "any bytes are refused, or give children who read back the same" (noise: List<u8>) {
   children = parse(concat(["Ada,2\n", noise, ",3"])) catch Invalid(_) { return }
-  expect parse(children.map(child => "{child.name},{child.level}\n").join("")) == children
+  lines = children.map(child => {
+    seed = child.seed.map(given => ",{given}") else ""
+    "{child.name},{child.level}{seed}\n"
+  })
+
+  expect parse(lines.join("")) == children
 }
