@@ -13,12 +13,14 @@ browse() {
 
 thirty() { for _ in $(seq 30); do printf %s "$1"; done; }
 
-# The first child has six forks, and so the longest answers and the tallest drawing.
+# The first child has six forks, and so the longest answers and the tallest drawing. The second has
+# those too, and the longest level and seed beside them.
 {
   echo "$(thirty W),9"
+  echo "Ben,10,9223372036854775807"
   for letter in @ i Œ Щ ص 李 Ǆ ‱ ﷽ 🍝 😴; do echo "$(thirty "$letter"),2"; done
   printf '%s,1\n' Zoë 'Tom & <Jo>' 'Mary   Jo' '&amp;' '</svg><!--' "\"Bo\" O'Neil"
-  seq -f 'Child %g,1' 19 40
+  seq -f 'Child %g,1' 20 40
 } > kids.txt
 
 # This replaces the page with a line for each fault, and then the names that the pages show.

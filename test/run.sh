@@ -22,3 +22,8 @@ fi
 sed 's/.*score \([0-9]*\).*/\1/' captions > scores
 [ "$(wc -l < scores)" -eq 10 ]
 sort -c -n -u scores
+
+# A roster with no seeds gives the list and the file that it did before a line could have one.
+printf '%s\n' Ada,2 Ben,3 Cleo,1 Dev,9 Eli,4 Fay,5 Gus,1 Hal,7 > kids.txt
+"$PROGRAM" class kids.txt class --seed 999999999 > list
+[ "$(cat list class/class-999999999.html | cksum)" = "4236298681 497078" ]
