@@ -123,6 +123,9 @@ fn make_pack(folder: Path, options: PackOptions, seed: Seed, paper: Paper) {
     or io.save failed _
     or maker.make failed _
 
+  // A level with no clear tangle stops the pack, and is the failure that's reported.
+  claim (fails maker.NoTangleFound(_)) == maker.make failed _
+
   var list = ""
   save_levels(folder, options, seed, paper, edit list) catch stopped {
     // The failure to report is the one that stopped the pack. Unlike other prints, this one doesn't

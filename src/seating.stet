@@ -17,6 +17,7 @@ pub type Handout { pub readonly child: Child, pub readonly seed: Int, pub readon
   claim Grade.of(@puzzle).level() == @child.level
   claim every row in 0..@puzzle.noodles.size { maker.crosses_another(@puzzle, row) }
   claim is_made_by(@puzzle, @child.level, @seed)
+  claim if @child.seed is some(given) { @seed == given }
 
 // A child with a seed has a puzzle before the dealing starts, so that earlier ones can make way.
 type Seat = fresh(Child) | again(Handout)
@@ -31,7 +32,30 @@ pub type Clash { pub earlier: Text, pub later: Text }
 
 pub fn deal(children: [Child], class_seed: ClassSeed) -> List<Handout> {
   claim if succeeds {
-    is_dealt(result, children, 1000 * class_seed, 1000 * class_seed + 1000)
+    result.size == children.size
+      and is_dealt(result, children, 1000 * class_seed, 1000 * class_seed + 1000)
+  }
+
+  // A child whose line has a seed has that very puzzle.
+  claim if succeeds {
+    every seat, child in children {
+      if child.seed is some(seed) {
+        result[seat].seed == seed and is_made_by(result[seat].puzzle, child.level, seed)
+      }
+    }
+  }
+
+  // With no seeds in the roster, only the previous child matters.
+  claim if succeeds and children.all(child => child.seed is none) {
+    every seat, handout in result {
+      if seat == 0 {
+        are_unfit(1000 * class_seed, handout.seed, handout.child.level, none, [])
+      } else {
+        previous = result[seat - 1]
+        previous.seed < handout.seed
+          and are_unfit(previous.seed + 1, handout.seed, handout.child.level, previous.puzzle, [])
+      }
+    }
   }
 
   // Copying from a neighbor never gets a right answer.
@@ -45,14 +69,22 @@ pub fn deal(children: [Child], class_seed: ClassSeed) -> List<Handout> {
 
 // Uses the seeds from `first`, up to but not including `end`.
 fn deal_from(children: [Child], first: Int, end: Int) -> List<Handout> {
-  claim if succeeds { is_dealt(result, children, first, end) }
+  claim if succeeds {
+    result.size == children.size and is_dealt(result, children, first, end)
+  }
 
   seats = children.map(seat_for)
   var handouts = List<Handout>(), next = first
   for place, seat in seats {
-    invariant is_dealt(handouts, children[..place], first, end)
+    invariant handouts.size == place and is_dealt(handouts, children, first, end)
+    invariant next == next_seed(handouts, first)
+    invariant if handouts.last() is some(neighbor) and seats.get(place) is some(:again(handout)) {
+      not can_copy(neighbor.puzzle, handout.puzzle)
+    }
 
     later = seats[place + 1..]
+    prove later.map(child_in) == children[place + 1..]
+
     match seat {
       :again(handout) => {
         if shut_out(handout.puzzle, later) is some(other) {
@@ -78,6 +110,12 @@ fn deal_from(children: [Child], first: Int, end: Int) -> List<Handout> {
 }
 
 fn seat_for(child: Child) -> Seat {
+  claim if succeeds { is_for(result, child) }
+
+  // It only fails for a seed that gives no clear tangle, and then names that seed's child.
+  claim fails == maker.make failed _
+  claim if fails UnclearSeed(given) { given.name == child.name and given.seed == child.seed }
+
   seed = child.seed else return :fresh(child)
   puzzle = maker.make(child.level, seed) catch maker.NoTangleFound(_) {
     fail UnclearSeed { name: child.name, level: child.level, seed }
@@ -93,16 +131,19 @@ fn first_fit(
   neighbor: read Tangle?,
   later: [Seat],
 ) -> Handout? {
+  proved require child.seed is none
+  proved require every seat in later { is_for(seat, child_in(seat)) }
   claim if result is some(found) {
     found.child == child
       and first <= found.seed < end
-      and if neighbor is some(other) { not can_copy(other, found.puzzle) }
+      and (if neighbor is some(other) { not can_copy(other, found.puzzle) })
+      and if later.first() is some(:again(other)) { not can_copy(found.puzzle, other.puzzle) }
   }
 
-  claim are_unfit(first, result?.seed else end, child.level, neighbor)
+  claim are_unfit(first, result?.seed else end, child.level, neighbor, later.map(child_in))
 
   for seed in first..end {
-    invariant are_unfit(first, seed, child.level, neighbor)
+    invariant are_unfit(first, seed, child.level, neighbor, later.map(child_in))
 
     puzzle = maker.make(child.level, seed) catch maker.NoTangleFound(_) { continue }
     if neighbor is some(other) and answers.share_one(answers.of(other), answers.of(puzzle)) {
@@ -120,10 +161,19 @@ fn first_fit(
 // The next child with a seed, if there's no way from this puzzle to theirs without two neighbors
 // sharing an answer.
 fn shut_out(puzzle: Tangle, later: [Seat]) -> Child? {
+  proved require every seat in later { is_for(seat, child_in(seat)) }
+  claim if result is not none { is_dead_end(puzzle, later.map(child_in)) }
+  claim if result is none and later.first() is some(:again(other)) {
+    not can_copy(puzzle, other.puzzle)
+  }
+
   var between = List<Rows>()
-  for seat in later {
+  for place, seat in later {
+    invariant every earlier in later[..place] { earlier is :fresh(_) }
+    invariant between == later.map(child_in)[..place].map(forks_for)
+
     match seat {
-      :fresh(child) => between.push(sketch.plan_for(child.level).rows)
+      :fresh(child) => between.push(forks_for(child))
       :again(handout) => {
         is_linked = answers.can_link(answers.of(puzzle), between, answers.of(handout.puzzle))
         return if is_linked { none } else { handout.child }
@@ -133,6 +183,8 @@ fn shut_out(puzzle: Tangle, later: [Seat]) -> Child? {
 
   none
 }
+
+fn forks_for(child: Child) -> Rows { sketch.plan_for(child.level).rows }
 
 spec fn is_made_by(puzzle: Tangle, level: Level, seed: Int) -> Bool {
   maker.make(level, seed) returns made and identical(made, puzzle)
@@ -145,28 +197,73 @@ spec fn can_copy(one: Tangle, other: Tangle) -> Bool {
   }
 }
 
-// Whether each of these seeds gives no clear tangle, or one that could be copied from the neighbor.
-spec fn are_unfit(first: Int, end: Int, level: Level, neighbor: read Tangle?) -> Bool {
-  every seed in first..end {
-    if maker.make(level, seed) returns made { neighbor is some(other) and can_copy(other, made) }
+spec fn child_in(seat: Seat) -> Child {
+  match seat {
+    :fresh(child) => child
+    :again(handout) => handout.child
   }
 }
 
-// One handout for each child, in order. Each has the first seed that fits, after the previous one.
+spec fn is_for(seat: Seat, child: Child) -> Bool {
+  child_in(seat) == child and (seat is :fresh(_)) == (child.seed is none)
+}
+
+// Whether a later child has a seed, and `answers.can_link` finds no way to the first such puzzle.
+spec fn is_dead_end(puzzle: Tangle, later: [Child]) -> Bool {
+  any seat, child in later {
+    child.seed is some(seed)
+      and (every other in later[..seat] { other.seed is none })
+      and maker.make(child.level, seed) returns made
+      and not answers.can_link(answers.of(puzzle), later[..seat].map(forks_for), answers.of(made))
+  }
+}
+
+// Whether each of these seeds gives no clear tangle, a dead end, or a puzzle that could be copied
+// from the neighbor.
+spec fn are_unfit(
+  first: Int,
+  end: Int,
+  level: Level,
+  neighbor: read Tangle?,
+  later: [Child],
+) -> Bool {
+  every seed in first..end {
+    if maker.make(level, seed) returns made {
+      (neighbor is some(other) and can_copy(other, made)) or is_dead_end(made, later)
+    }
+  }
+}
+
+// Just after the seed of the last child who wasn't given one.
+spec fn next_seed(handouts: [Handout], first: Int) -> Int {
+  claim result == first
+    or any handout in handouts { result == handout.seed + 1 and handout.child.seed is none }
+
+  last = handouts.last() else return first
+  if last.child.seed is none {
+    last.seed + 1
+  } else {
+    next_seed(handouts[..handouts.size - 1], first)
+  }
+}
+
+// The handouts are the first children's, in order, and none can be copied from the one before it.
 spec fn is_dealt(handouts: [Handout], children: [Child], first: Int, end: Int) -> Bool {
-  handouts.size == children.size and every seat, handout in handouts {
+  handouts.size <= children.size and every seat, handout in handouts {
     handout.child == children[seat]
-      and first <= handout.seed < end
-      and if seat == 0 {
-        are_unfit(first, handout.seed, handout.child.level, none)
-      } else {
-        follows(handout, handouts[seat - 1])
+      and (seat == 0 or not can_copy(handouts[seat - 1].puzzle, handout.puzzle))
+      and if handout.child.seed is none {
+        first <= handout.seed < end
+          and follows(handout, handouts[..seat], children[seat + 1..], first)
       }
   }
 }
 
-spec fn follows(handout: Handout, neighbor: Handout) -> Bool {
-  neighbor.seed < handout.seed
-    and are_unfit(neighbor.seed + 1, handout.seed, handout.child.level, neighbor.puzzle)
-    and not can_copy(neighbor.puzzle, handout.puzzle)
+// A child without a seed has the first that fits, after those that the earlier children used up.
+spec fn follows(handout: Handout, earlier: [Handout], later: [Child], first: Int) -> Bool {
+  start = next_seed(earlier, first)
+  first <= start <= handout.seed and match earlier.last() {
+    some(neighbor) => are_unfit(start, handout.seed, handout.child.level, neighbor.puzzle, later)
+    none => are_unfit(start, handout.seed, handout.child.level, none, later)
+  }
 }
