@@ -169,7 +169,6 @@ fn shut_out(puzzle: Tangle, later: [Seat]) -> Child? {
 
   var between = List<Rows>()
   for place, seat in later {
-    invariant every earlier in later[..place] { earlier is :fresh(_) }
     invariant between == later.map(child_in)[..place].map(forks_for)
 
     match seat {
