@@ -53,3 +53,41 @@ Two small bugs. No wrong key, unclear tangle, shared answer, lost file or panic 
 - A roster from a pipe, a link or the program's own output. A linked folder, a file in the way, a
   full or closed output, four runs at once, and a pack that was killed partway. A link in place of
   the class's file is refused with a message and exit code 3.
+
+## 2027-01-07, a second review, at 1cb4e18
+
+No new bug. The code is the same as in the review above, so its two bugs still stand.
+
+### For the owner to decide
+
+- **A folder that can't be made is only reported after all the work.** With forty children at level
+  10, `class kids.txt kids.txt --seed 7` takes 120 s to say that kids.txt isn't a folder, and the
+  puzzles are lost. NOTES.md has the folder made last, and a preschool class only loses seconds.
+- **Copying from two seats away works in a young class.** With everyone at level 1, rule 11 makes
+  the answers alternate, so every other child has the same ones. Twenty children at level 2 had
+  just three sets of answers among them. That matters if they sit around tables.
+- **Tamil names may be squeezed too hard to read.** `கௌரி` (Gowri) is set 8.8 mm wide in 5.5 mm
+  type, which is the room that two Latin letters get beside an emoji. There was no Tamil font to
+  see it in, so look at one before it's handed out. A sticker stretches a name the other way:
+  `Lili 🌸` is 26 mm wide and not 16, but easy to read.
+- **Printing on both sides can give a child the keys.** They start on the page after the last sheet,
+  so with an odd number of children they'd be on its back. That's from the order of the pages, and
+  wasn't tried on a printer. README.md doesn't say to print on one side.
+
+### What was tried
+
+- That old seeds keep their puzzles. A hundred keys, ten at each level, are the same from a
+  development build and from builds of 0035bf8, 8293dfc and 1ec980b, but for the paper rule that
+  the oldest lacks. Forty random rosters with no seeds give the same file and list as at 1ec980b.
+- How answers are spread, over 10,690 keys from seeds in a row. No tangle came twice at a level, and
+  every answer turns up at levels 1 to 6. The most uneven is straight across at level 2, one in ten.
+- Forty classes of forty, with seeds that leave the other children few answers. All were saved, no
+  neighbors shared an answer, and none used more than 293 of its 1,000 seeds.
+- About sixty command lines, with odd numbers, repeated or misplaced options, and odd paths. The one
+  surprise was `pack new/../m`, which says that access is denied when `new` is only missing.
+- A file size limit, and a failed write, sync or rename while a class's file is replaced. Each gave
+  exit code 3, and left a whole file and no stray one. An interrupt or a hangup stops a class at
+  once, with nothing made.
+- Classes of 1, 5, 6, 7, 12 and 13, printed from Chromium on both papers, have the pages that their
+  lists say. Of 3,546 characters that are taken to be of ordinary width, none is too wide for its
+  room in the fonts at hand. A browser's minimum font size doesn't change the small keys.
