@@ -221,6 +221,33 @@ test "a class can have the largest seed, A4 paper and names of any kind" with sc
   })
 }
 
+test "pasted characters that can't be seen change neither a class's list nor its file"
+    with scenarios {
+  set_time_limit(120s)
+  half = "W".repeat(15)
+  pasted: List<Text> = [
+    "\u{202a}Jill\u{202c}, 1",
+    "\u{a0}\u{200b}",
+    "\u{a0}Ann\u{a0}Lee\u{3000},\u{a0}2\u{200e}, \u{202a}7004\u{202c}",
+    "\u{feff}{half}\u{ad}{half},3\n",
+  ]
+  with_tool(() => {
+    write_file("kids.txt", pasted.join("\n"))
+    expect run_command("class kids.txt week --seed 7") == CommandResult {
+      stdout: """
+        Jill · Level 1 of 10 · 2 crossings · 49 cm of noodle · score 59 · seed 7001
+        Ann Lee · Level 2 of 10 · 4 crossings · 72 cm of noodle · score 92 · seed 7004
+        {half}{half} · Level 3 of 10 · 6 crossings · 82 cm of noodle · score 112 · seed 7004
+        Saved class-7.html, 4 pages
+
+        """,
+    }
+
+    typed = "Jill,1\nAnn Lee,2,7004\n{half}{half},3\n"
+    expect read_file("week/class-7.html") == class_file(typed, 7)
+  })
+}
+
 test "a class's random seed is in its file's name, and makes it again" with scenarios {
   with_tool(() => {
     write_file("kids.txt", "Ada,1\n")
@@ -326,6 +353,8 @@ test "a wrong roster exits with 2, and nothing is made or printed" with scenario
   (contents, message) = each<(Str, Text)>(
     ("Ada,2\n\nBen,11\nCleo\n", "line 3: the level isn't a whole number from 1 to 10"),
     ("Emma,2\nBen,1\n Emma ,4\n", "line 3: an earlier child has the same name"),
+    ("Ada,1\n\u{200b}\n\u{a0},1\n", "line 3: the name is missing"),
+    ("\u{feff}Ada,1\nBen,2\n\u{feff}Ada\u{a0},1\n", "line 3: an earlier child has the same name"),
     (crowd[..], "line 41: a class can't have more than 40 children"),
     ("Ada,2,7000\n\nBen,2,seed 7004\n", "line 3: {bad_seed}"),
     ("Ada,2,7000\nBen,2,9223372036854775808\n", "line 2: {bad_seed}"),
