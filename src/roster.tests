@@ -1,3 +1,5 @@
+import sim
+
 fn numbered(count: Int) -> Text { List.filled_by(count, i => "Child {i + 1},1\n").join("") }
 
 test "a roster gives its children in order, without the spacing around them" {
@@ -91,4 +93,66 @@ test "any bytes are refused, or give children who read back the same" (noise: Li
   })
 
   expect parse(lines.join("")) == children
+}
+
+// Unicode's category Zs, and the marks that README.md lists.
+const spaces =
+  " \u{a0}\u{1680}".char_list() + chars_in(0x2000, 0x200a) + "\u{202f}\u{205f}\u{3000}".char_list()
+
+const marks = "\u{ad}\u{61c}\u{200b}\u{200e}\u{200f}\u{feff}".char_list()
+  + chars_in(0x202a, 0x202e)
+  + chars_in(0x2060, 0x206f)
+
+fn chars_in(first: u32, last: u32) -> List<Char> {
+  List.filled_by(last - first + 1, i => first + u32(i)).filter_map(code => Char.of(code))
+}
+
+test "a name keeps every character, but for the marks and the special spaces" {
+  set_time_limit(120s)
+  for character in chars_in(0xa0, 0x10ffff) {
+    kept: Text = if marks.has(character) {
+      ""
+    } else if spaces.has(character) {
+      " "
+    } else {
+      "{character}"
+    }
+
+    expect parse("A{character}B,1") == [Child { name: "A{kept}B", level: 1 }]
+  }
+}
+
+// Lines that are good, blank or bad in each way, some of them only beside another.
+table Line    | typed: Str {
+  short       | "Ada,1"
+  spaced      | "  Ada  , 10 , 7004 "
+  two_words   | "Ann  Lee, 2, \r"
+  joined      | "علی\u{200c}رضا,3\r"
+  longest     | "WWWWWWWWWWWWWW WWWWWWWWWWWWWWW,4"
+  too_long    | "WWWWWWWWWWWWWWW WWWWWWWWWWWWWWW,4"
+  empty       | ""
+  blank       | " \t \r"
+  nameless    | " ,1"
+  split_level | "Ben,1 0"
+}
+
+type Reading = good(List<Child>) | bad(Invalid)
+
+fn reading_of(text: Str) -> Reading {
+  children = parse(text) catch invalid { return :bad(invalid) }
+  :good(children)
+}
+
+test "a roster reads as it looks, whichever spaces it has and wherever marks are hidden" (
+  lines: List<Line>,
+) {
+  typed = lines.map(line => line.typed).join("\n")
+  var pasted = ""
+  for character in typed.chars {
+    for _ in 0..Sim.below(3) { pasted.push_char(sim.one_of(marks)) }
+    pasted.push_char(if character == ' ' { sim.one_of(spaces) } else { character })
+  }
+
+  pasted.push_char(sim.one_of(marks))
+  expect reading_of(pasted) == reading_of(typed)
 }
