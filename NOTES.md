@@ -31,6 +31,8 @@
 14. In a saved class, a child whose line has a seed has the very puzzle that `sheet` draws for that
     level and seed, and the key to it.
 15. A roster with no seeds gives the same file and list as it did before lines could have them.
+16. A name looks the same with or without the characters that are dropped from a roster. A roster
+    without those or special spaces gets the same puzzles and list as it did before they were.
 
 ## Other rules
 - A noodle may loop over itself. That counts as a crossing, and keeps the same rules.
@@ -47,15 +49,15 @@
 - A pack's files are `sheet-SEED-LEVEL.svg` and `key-SEED-LEVEL.svg`, so packs can share a folder. A
   file of the same name is replaced.
 - The maker gives up after 200 discarded drafts, and never hands out a tangle that breaks a rule.
-- In a roster, only plain spaces are ignored around a name, a level or a seed. A tab there makes the
-  line bad, though a line of nothing but spaces and tabs is blank. A level or a seed is written in
-  digits alone, and may begin with zeros.
+- In a roster, spaces are ignored around a name, a level or a seed. A tab there makes the line bad,
+  though a line of nothing but spaces and tabs is blank. A level or a seed is written in digits
+  alone, and may begin with zeros.
 - A child without a seed passes over any puzzle after which the children up to the next one with a
   seed couldn't all keep rule 11. So a seed on one line can change the puzzles on earlier lines.
 - A child with a seed uses up none of the class's. So two children who aren't neighbors may have the
   same puzzle, whether both asked for it or just one.
-- Two names are exactly alike only if they have the same code points, so `Emma` and `emma` can share
-  a class. Spaces inside a name are kept.
+- Two names are exactly alike only if they're left with the same code points, so `Emma` and `emma`
+  can share a class. Spaces inside a name are kept, each as a plain one.
 - A line that isn't UTF-8 is a bad line like any other.
 - A long name is set in smaller type, never under 3 mm. One with a character that may be very wide,
   such as `Ǆ` or an emoji, is stretched or squeezed to a set width.

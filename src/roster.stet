@@ -1,5 +1,6 @@
 // Reads a class's roster: one child to a line, in seating order, as in `Mary Jo, 2` or, with a
 // seed, `Ben, 2, 7004`.
+import unicode
 import ./grade { Level }
 
 const max_children = 40
@@ -35,11 +36,11 @@ Invalid is Shown {
 }
 
 pub fn parse(contents: [u8]) -> List<Child> {
-  unmarked = contents.strip_prefix("\u{feff}") else contents
   var children = List<Child>()
-  for index, raw in unmarked.split('\n').list() {
-    line = raw.strip_suffix("\r") else raw
-    if line.all(byte => byte is ' ' | '\t') { continue }
+  for index, raw in contents.split('\n').list() {
+    text = as_seen(raw.utf8() else fail Invalid.line(index + 1, :not_utf8))
+    line = text.trim_suffix("\r")
+    if line.bytes.all(byte => byte is ' ' | '\t') { continue }
 
     child = parse_child(line) catch problem { fail Invalid.line(index + 1, problem) }
     if children.size == max_children { fail Invalid.line(index + 1, :too_many) }
@@ -55,9 +56,28 @@ pub fn parse(contents: [u8]) -> List<Child> {
   children
 }
 
-fn parse_child(line: [u8]) -> Child {
-  text = line.utf8() else fail Problem.not_utf8
-  (before, some(after)) = text.cut(',') else fail Problem.no_comma
+// Pasted text can have marks that don't show, and spaces that only look like plain ones.
+fn as_seen(line: Str) -> Text {
+  var seen = ""
+  for character in line.chars {
+    if is_hidden_mark(Int(character)) { continue }
+    seen.push_char(if unicode.category(character) is :space_separator { ' ' } else { character })
+  }
+
+  seen
+}
+
+// The joiners U+200C and U+200D don't show either, but some names need them.
+table is_hidden_mark(code: Int) -> Bool {
+  0xad or 0x200b                               => true  // Where a word may break.
+  0x61c or 0x200e or 0x200f or 0x202a..=0x202e => true  // Which way text reads.
+  0x2060..=0x206f                              => true  // Word joiner, isolates and the like.
+  0xfeff                                       => true  // Byte order mark.
+  else                                         => false
+}
+
+fn parse_child(line: Str) -> Child {
+  (before, some(after)) = line.cut(',') else fail Problem.no_comma
   (level_text, seed_text) = after.cut(',')
   if seed_text is some(rest) and rest.has(',') { fail Problem.extra_comma }
 
