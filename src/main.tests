@@ -248,6 +248,21 @@ test "pasted characters that can't be seen change neither a class's list nor its
   })
 }
 
+test "names that read from right to left are listed as typed, with their joiners" with scenarios {
+  with_tool(() => {
+    write_file("kids.txt", "שרה כ.\u{200f}, 1\nمحمد ع., 1\nعلی\u{200c}رضا, 2\n")
+    expect run_command("class kids.txt week --seed 7 --paper a4") == CommandResult {
+      stdout: """
+        שרה כ. · Level 1 of 10 · 1 crossing · 49 cm of noodle · score 54 · seed 7000
+        محمد ع. · Level 1 of 10 · 2 crossings · 49 cm of noodle · score 59 · seed 7001
+        علی\u{200c}رضا · Level 2 of 10 · 3 crossings · 71 cm of noodle · score 86 · seed 7002
+        Saved class-7.html, 4 pages
+
+        """,
+    }
+  })
+}
+
 test "a class's random seed is in its file's name, and makes it again" with scenarios {
   with_tool(() => {
     write_file("kids.txt", "Ada,1\n")

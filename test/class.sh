@@ -20,7 +20,8 @@ thirty() { for _ in $(seq 30); do printf %s "$1"; done; }
   echo "Ben,10,9223372036854775807"
   for letter in @ i Œ Щ ص 李 Ǆ ‱ ﷽ 🍝 😴; do echo "$(thirty "$letter"),2"; done
   printf '%s,1\n' Zoë 'Tom & <Jo>' 'Mary   Jo' '&amp;' '</svg><!--' "\"Bo\" O'Neil"
-  seq -f 'Child %g,1' 20 40
+  printf '%s,1\n' 'שרה כ.' "ג'ורג'" 'محمد ع.'
+  seq -f 'Child %g,1' 23 40
 } > kids.txt
 
 # This replaces the page with a line for each fault, and then the names that the pages show.
@@ -40,6 +41,13 @@ function checkClear(text, margin) {
   }
 }
 
+// A Hebrew or Arabic name's last mark is at its left end.
+function checkDirection(name) {
+  if (!/^[\p{sc=Hebrew}\p{sc=Arabic}].*[.']$/u.test(name.textContent)) return;
+  const places = Array.from({ length: name.getNumberOfChars() }, (_, i) => name.getExtentOfChar(i).x);
+  if (places.at(-1) != Math.min(...places)) lines.push(`misplaced mark: ${name.textContent}`);
+}
+
 // Spaces that the browser has collapsed aren't counted among a text's characters.
 function show(name) {
   const isWhole = name.getNumberOfChars() == name.textContent.length;
@@ -48,6 +56,7 @@ function show(name) {
 
 for (const name of document.querySelectorAll("svg > text:nth-of-type(3)")) {
   checkClear(name, 5);
+  checkDirection(name);
   show(name);
 }
 
@@ -66,6 +75,7 @@ for (const key of keys) {
     if (size < 3) lines.push(`too small: ${text.textContent}`);
   }
 
+  checkDirection(key.querySelector("text"));
   show(key.querySelector("text"));
 }
 
