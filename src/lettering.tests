@@ -25,3 +25,31 @@ test "a name with a character that may be very wide is held to a length that fit
   name = each("Ǆ", "‱", "⸻", "﷽", "😴").repeat(each(1, 19, 30))
   expect 0.0 < drawn(name).number("textLength") <= 135.0
 }
+
+fn reads_leftward(name: Str) -> Bool { drawn(name).attributes.get("direction") == "rtl" }
+
+// The scripts that are written from right to left, by their four-letter codes.
+const leftward_scripts = """
+  Adlm Arab Armi Avst Chrs Cprt Elym Gara Hatr Hebr Hung Khar Lydi Mand Mani Mend Merc Mero Narb
+  Nbat Nkoo Orkh Ougr Palm Phli Phlp Phnx Prti Rohg Samr Sarb Sidt Sogd Sogo Syrc Thaa Yezi
+  """
+
+test "a name reads in the direction of its first letter, whichever letter that is" {
+  set_time_limit(120s)
+  for code in 0..=0x10ffff {
+    letter = Char.of(u32(code)) else continue
+    if not unicode.is_letter(letter) { continue }
+
+    // Several of those scripts share the tatweel, U+0640.
+    is_leftward = leftward_scripts.words().has(unicode.script(letter).label) or code == 0x640
+    other = if is_leftward { "a" } else { "ש" }
+    expect reads_leftward("{letter}{other}{other}.") == is_leftward
+  }
+}
+
+test "what comes before a name's first letter doesn't set its direction" {
+  start = each("'", "2 ", "🌸 ", "\u{200d}", "׳", "؟", "١", "߁", "१", "\u{5b8}")
+  expect reads_leftward("{start}שרה.")
+  expect not reads_leftward("{start}Sara.")
+  expect not reads_leftward("{start}.")
+}

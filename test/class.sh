@@ -11,17 +11,19 @@ browse() {
   chromium --headless --no-sandbox --disable-background-networking --user-data-dir=profile "$@"
 }
 
-thirty() { for _ in $(seq 30); do printf %s "$1"; done; }
+repeat() { for _ in $(seq "$1"); do printf %s "$2"; done; }
 
 # The first child has six forks, and so the longest answers and the tallest drawing. The second has
 # those too, and the longest level and seed beside them.
 {
-  echo "$(thirty W),9"
+  echo "$(repeat 30 W),9"
   echo "Ben,10,9223372036854775807"
-  for letter in @ i Œ Щ ص 李 Ǆ ‱ ﷽ 🍝 😴; do echo "$(thirty "$letter"),2"; done
+  for letter in @ i Œ Щ ص 李 Ǆ ‱ ﷽ 🍝 😴; do echo "$(repeat 30 "$letter"),2"; done
   printf '%s,1\n' Zoë 'Tom & <Jo>' 'Mary   Jo' '&amp;' '</svg><!--' "\"Bo\" O'Neil"
   printf '%s,1\n' 'שרה כ.' "ג'ורג'" 'محمد ع.'
-  seq -f 'Child %g,1' 23 40
+  for letter in ש ص ﷺ; do echo "$(repeat 29 "$letter").,1"; done
+  printf '%s.,1\n' 'שרה K' 'Sara כ' '2 שרה' '׳Jo' '🌸 ليلى' 'ߊߡߌ' 'އަލީ' '𞤀𞤤𞤭' '2' '١٢'
+  seq -f 'Child %g,1' 36 40
 } > kids.txt
 
 # This replaces the page with a line for each fault, and then the names that the pages show.
@@ -41,11 +43,19 @@ function checkClear(text, margin) {
   }
 }
 
-// A Hebrew or Arabic name's last mark is at its left end.
+// A name's last mark is at its far end. The browser says which way its first letter reads.
 function checkDirection(name) {
-  if (!/^[\p{sc=Hebrew}\p{sc=Arabic}].*[.']$/u.test(name.textContent)) return;
-  const places = Array.from({ length: name.getNumberOfChars() }, (_, i) => name.getExtentOfChar(i).x);
-  if (places.at(-1) != Math.min(...places)) lines.push(`misplaced mark: ${name.textContent}`);
+  if (!/[.']$/.test(name.textContent)) return;
+  const letter = document.createElement("bdi");
+  letter.textContent = name.textContent.match(/\p{L}/u) ?? "";
+  const places = name.textContent.split("").map((_, i) => name.getExtentOfChar(i).x);
+  const farEnd = letter.matches(":dir(rtl)") ? Math.min(...places) : Math.max(...places);
+  if (places.at(-1) != farEnd) lines.push(`misplaced mark: ${name.textContent}`);
+}
+
+// The edge and the corner are in millimeters across the drawing or the key.
+function checkCorner(name, edge, corner) {
+  if (Math.abs(edge - corner) > 1) lines.push(`out of its corner: ${name.textContent}`);
 }
 
 // Spaces that the browser has collapsed aren't counted among a text's characters.
@@ -56,6 +66,7 @@ function show(name) {
 
 for (const name of document.querySelectorAll("svg > text:nth-of-type(3)")) {
   checkClear(name, 5);
+  checkCorner(name, name.getBBox().x + name.getBBox().width, 267);
   checkDirection(name);
   show(name);
 }
@@ -75,8 +86,10 @@ for (const key of keys) {
     if (size < 3) lines.push(`too small: ${text.textContent}`);
   }
 
-  checkDirection(key.querySelector("text"));
-  show(key.querySelector("text"));
+  const name = key.querySelector("text");
+  checkCorner(name, name.getBBox().x, 2.5);
+  checkDirection(name);
+  show(name);
 }
 
 document.body.textContent = `\nBEGIN\n${lines.join("\n")}\nEND\n`;
