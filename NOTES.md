@@ -61,6 +61,8 @@
 - A line that isn't UTF-8 is a bad line like any other.
 - A long name is set in smaller type, never under 3 mm. One with a character that may be very wide,
   such as `Ǆ` or an emoji, is stretched or squeezed to a set width.
+- A name's first letter is its first character in Unicode's category L. A digit or a mark doesn't
+  set its direction, even one from a script that reads from right to left.
 - A class's keys go two across and three down, and are read across.
 - A class's folder is only made once every child has a puzzle. If it can't be made, the message
   names the class's file too.

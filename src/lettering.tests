@@ -1,7 +1,9 @@
 import ./svg
 
 fn drawn(name: Str) -> svg.Element {
-  svg.read(draw_name(name, Slot { x: 267.0, y: 19.0, anchor: :end, size: 5.5, room: 135.0 }).text())
+  svg.read(
+    draw_name(name, Slot { x: 267.0, y: 19.0, anchor: :right, size: 5.5, room: 135.0 }).text()
+  )
 }
 
 test "a short name is in full-size type, and keeps its own width" {

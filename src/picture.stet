@@ -69,7 +69,7 @@ pub fn draw(puzzle: Tangle, seed: Int, side: Side, paper: Paper) -> Text {
 }
 
 // A name takes the place of the line to write one on, and stops short of the title.
-const name_slot = Slot { x: 267.0, y: 19.0, anchor: :end, size: 5.5, room: 135.0 }
+const name_slot = Slot { x: 267.0, y: 19.0, anchor: :right, size: 5.5, room: 135.0 }
 
 pub fn draw_named_sheet(handout: Handout, paper: Paper) -> Html {
   name = lettering.draw_name(handout.child.name, name_slot)
@@ -92,7 +92,7 @@ pub fn draw_small_keys(handouts: [Handout], paper: Paper) -> Html {
 }
 
 // There's room for the longest name in type of 3.2 mm.
-const small_name_slot = Slot { x: 2.5, y: 6.0, anchor: :start, size: 4.5, room: 120.0 }
+const small_name_slot = Slot { x: 2.5, y: 6.0, anchor: :left, size: 4.5, room: 120.0 }
 
 fn draw_small_key(handout: Handout, x: Int, y: Int) -> Html {
   level = Grade.of(handout.puzzle).level()
