@@ -350,15 +350,37 @@ test "a child can have the largest seed" with scenarios {
 
 test "seeds that would let neighbors copy exit with 1, and nothing is made or printed"
     with scenarios {
-  contents = each("Ada,2,7004\nBen,2,7004\n", "Cleo,1\nAda,2,7000\nDev,3\nBen,2,7008\n")
+  contents = each(
+    "Ada,2,7004\nBen,2,7004\n",
+    "Cleo,1\nAda,2,7000\nDev,3\nBen,2,7008\n",
+    "Ada, 2, 7000\nCleo, 2\nBen, 2, 7008\n",
+  )
   with_tool(() => {
     write_file("kids.txt", contents)
     expect run_command("class kids.txt week --seed 8") == CommandResult {
       exit_code: 1,
-      stderr: "noodle: Ada and Ben can't both keep their seeds, or two neighbors would share an answer; move one, or take a seed off\n",
+      stderr: "noodle: Ada and Ben can't both keep their seeds, or two neighbors would share an answer; take one seed off, as moving a child only sometimes helps\n",
     }
 
     expect not has_folder("week")
+  })
+}
+
+test "a child at level 5 can sit between two whose seeds would clash" with scenarios {
+  set_time_limit(120s)
+  with_tool(() => {
+    write_file("kids.txt", "Ada, 2, 7000\nCleo, 2\nDev, 5\nEli, 1\nBen, 2, 7008\n")
+    expect run_command("class kids.txt week --seed 9") == CommandResult {
+      stdout: """
+        Ada · Level 2 of 10 · 4 crossings · 72 cm of noodle · score 92 · seed 7000
+        Cleo · Level 2 of 10 · 2 crossings · 71 cm of noodle · score 81 · seed 9001
+        Dev · Level 5 of 10 · 10 crossings · 120 cm of noodle · score 170 · seed 9014
+        Eli · Level 1 of 10 · 2 crossings · 49 cm of noodle · score 59 · seed 9015
+        Ben · Level 2 of 10 · 3 crossings · 71 cm of noodle · score 86 · seed 7008
+        Saved class-9.html, 6 pages
+
+        """,
+    }
   })
 }
 
