@@ -1,3 +1,7 @@
+import sim
+import ./grade { Level }
+import ./sketch
+
 test "there's one set of answers for each order of the bowls" {
   (forks, count) = each((2, 2), (3, 6), (4, 24), (5, 120), (6, 720))
   orders = all_with(forks)
@@ -29,6 +33,20 @@ test "a sheet with four forks or more fits between any two" {
   between: List<Rows> = [each(4, 5, 6)]
   sheets = all_with(2) + all_with(3) + all_with(4)
   expect sheets.all(first => sheets.all(last => can_link(first, between, last)))
+}
+
+type RoomyLevel = Level where it >= 5
+type FewLevels = List<Level> where it.size <= 3
+
+test "a child at level 5 or above links any two sheets, whoever else is between them" (
+  first: Rows,
+  earlier: FewLevels,
+  roomy: RoomyLevel,
+  later: FewLevels,
+  last: Rows,
+) {
+  between = (earlier + [roomy] + later).map(level => sketch.plan_for(level).rows)
+  expect can_link(sim.one_of(all_with(first)), between, sim.one_of(all_with(last)))
 }
 
 // Tries each row of sheets in turn.

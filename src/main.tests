@@ -1,4 +1,5 @@
 // These tests run the real main on a simulated machine.
+import sim
 import server/scenarios { CommandResult, check_concurrent, read_file, run_command, write_file }
 
 fn with_tool(scene: fn()) { scenarios.run(main, autostart: false, scene) }
@@ -363,6 +364,37 @@ test "seeds that would let neighbors copy exit with 1, and nothing is made or pr
     }
 
     expect not has_folder("week")
+  })
+}
+
+// These levels have the fewest answers, so their seeds clash the most.
+type TightLevel = Int where 1 <= it <= 2
+
+test "doing as each refusal first advises leads to a saved class" (lines: [(TightLevel, Seed); 4])
+    with scenarios {
+  set_time_limit(120s)
+  with_tool(() => {
+    var seeded: List<Int> = [0, 1, 2, 3]
+    loop {
+      rows = List.filled_by(4, seat => {
+        seed: Text = if seeded.has(seat) { "{lines[seat].1}" } else { "" }
+        "{seat},{lines[seat].0},{seed}\n"
+      })
+
+      write_file("kids.txt", rows.join(""))
+      outcome = run_command("class kids.txt week --seed 7")
+      if outcome.exit_code == 0 { break }
+
+      // Each child's name is their seat, and either of the two can give up a seed.
+      (reason, some(advice)) = outcome.stderr.cut_text("; ") else panic("a refusal has advice")
+      named = reason.words().filter_map(word => word.to_int())
+      expect advice.starts_with("take one seed off")
+      expect named.size == 2 and named.all(seat => seeded.has(seat))
+      giver = sim.one_of(named)
+      seeded.retain(seat => seat != giver)
+    }
+
+    expect read_file("week/class-7.html") is not none
   })
 }
 
