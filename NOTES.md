@@ -1,11 +1,7 @@
 # Notes
 
 ## Open questions
-- What should happen when two children's seeds can't both be kept without breaking rule 11? That's
-  so if they sit side by side and their puzzles share an answer. It can also be so with children
-  between them, if those all have levels 1 to 4, where there are few answers to choose from. The
-  ticket doesn't say, so rule 11 stands: a message names both, nothing is saved, and the exit code
-  is 1. The teacher can move one of them, or take a seed off.
+None.
 
 ## What must always hold
 1. Each fork leads to exactly one bowl, and no two forks share a bowl.
@@ -23,7 +19,8 @@
 10. At every gap, the nearest loose end is the one where the same noodle carries on: from either
     end of a gap, its own other end is nearer than any end of another gap.
 11. Copying from a neighbor never gets a right answer: on two sheets in a row of a class, no fork
-    number leads to the same bowl letter. That goes for children with seeds too.
+    number leads to the same bowl letter. That goes for children with seeds too, so two seeds that
+    can't both be kept are refused.
 12. Each child gets exactly one sheet, at the roster's level, and it keeps every rule that other
     sheets do.
 13. The key with a child's name shows that child's tangle, which `sheet --key` draws again from the
@@ -33,6 +30,7 @@
 15. A roster with no seeds gives the same file and list as it did before lines could have them.
 16. A name looks the same with or without the characters that are dropped from a roster. A roster
     without those or special spaces gets the same puzzles and list as it did before they were.
+17. A class that's refused saves nothing and makes no folder.
 
 ## Other rules
 - A noodle may loop over itself. That counts as a crossing, and keeps the same rules.

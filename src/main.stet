@@ -224,7 +224,7 @@ fn main() -> u8 {
       )
       seating.Clash(pair) => io.report(
         1,
-        "noodle: {pair.earlier} and {pair.later} can't both keep their seeds, or two neighbors would share an answer; move one, or take a seed off",
+        "noodle: {pair.earlier} and {pair.later} can't both keep their seeds, or two neighbors would share an answer; take one seed off, as moving a child only sometimes helps",
       )
       UnreadableRoster(unread) => io.report(2, "noodle: can't read the roster: {unread.cause}")
       roster.Invalid(reason) => io.report(2, "noodle: {reason}")
