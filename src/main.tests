@@ -367,6 +367,18 @@ test "seeds that would let neighbors copy exit with 1, and nothing is made or pr
   })
 }
 
+// Making their puzzles takes minutes, so a test that waits for them runs out of time.
+fn slow_children(count: Int) -> Text { List.filled_by(count, i => "Child {i + 1},10\n").join("") }
+
+test "a clash at the end of a slow class is refused at once" with scenarios {
+  with_tool(() => {
+    write_file("kids.txt", "{slow_children(38)}Ada,1,7000\nBen,1,7000\n")
+    outcome = run_command("class kids.txt week --seed 7")
+    expect outcome.exit_code == 1 and outcome.stdout == "" and not has_folder("week")
+    expect outcome.stderr.starts_with("noodle: Ada and Ben can't both keep their seeds")
+  })
+}
+
 // These levels have the fewest answers, so their seeds clash the most.
 type TightLevel = Int where 1 <= it <= 2
 
