@@ -63,6 +63,11 @@ pub fn deal(children: [Child], class_seed: ClassSeed) -> List<Handout> {
     every seat in 1..result.size { not can_copy(result[seat - 1].puzzle, result[seat].puzzle) }
   }
 
+  // If the given seeds can't be kept, no other puzzle is made first.
+  claim if fails Clash(_) or fails UnclearSeed(_) {
+    maker.make.calls.size <= children.count(child => child.seed is not none)
+  }
+
   first = seeds_per_class * class_seed
   deal_from(children, first, first + seeds_per_class)
 }

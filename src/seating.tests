@@ -144,6 +144,14 @@ test "a class has the earliest seeds that suit everyone, and is only refused if 
   var model = Model {}
   match model.deal(children, 1000 * class_seed, Set()) {
     some(seeds) => expect seeds_of(deal(children, class_seed)) == seeds
-    none => expect deal(children, class_seed) fails Clash { .. }
+    none => {
+      // The pair that's named is the first that can't be seated.
+      var seat = 0
+      while model.deal(children[..=seat], 1000 * class_seed, Set()) is not none { seat += 1 }
+      other = children[..seat].last_where(child => child.seed is not none) else panic("no pair")
+      earlier = other.name
+      later = children[seat].name
+      expect deal(children, class_seed) fails Clash { earlier, later }
+    }
   }
 }
