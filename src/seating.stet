@@ -78,7 +78,7 @@ fn deal_from(children: [Child], first: Int, end: Int) -> List<Handout> {
     result.size == children.size and is_dealt(result, children, first, end)
   }
 
-  seats = children.map(seat_for)
+  seats = reserve(children)
   var handouts = List<Handout>(), next = first
   for place, seat in seats {
     invariant handouts.size == place and is_dealt(handouts, children, first, end)
@@ -91,13 +91,7 @@ fn deal_from(children: [Child], first: Int, end: Int) -> List<Handout> {
     prove later.map(child_in) == children[place + 1..]
 
     match seat {
-      :again(handout) => {
-        if shut_out(handout.puzzle, later) is some(other) {
-          fail Clash { earlier: handout.child.name, later: other.name }
-        }
-
-        handouts.push(handout)
-      }
+      :again(handout) => handouts.push(handout)
       :fresh(child) => {
         found = match handouts.last() {
           some(neighbor) => first_fit(child, next, end, neighbor.puzzle, later)
@@ -112,6 +106,18 @@ fn deal_from(children: [Child], first: Int, end: Int) -> List<Handout> {
   }
 
   handouts
+}
+
+// Makes the puzzles of the children who have seeds, and refuses the first two that clash.
+fn reserve(children: [Child]) -> List<Seat> {
+  seats = children.map(seat_for)
+  for place, seat in seats {
+    if seat is :again(handout) and shut_out(handout.puzzle, seats[place + 1..]) is some(other) {
+      fail Clash { earlier: handout.child.name, later: other.name }
+    }
+  }
+
+  seats
 }
 
 fn seat_for(child: Child) -> Seat {
