@@ -485,6 +485,17 @@ test "a class that can't be saved exits with 3, names its file and prints no lis
   })
 }
 
+test "a file in the folder's place is reported at once" with scenarios {
+  folder = each("kids.txt", "kids.txt/week")
+  with_tool(() => {
+    write_file("kids.txt", slow_children(40))
+    expect run_command("class kids.txt {folder} --seed 7") == CommandResult {
+      exit_code: 3,
+      stderr: "noodle: can't save class-7.html: \"{folder}\": it isn't a folder\n",
+    }
+  })
+}
+
 test "a class whose list nobody reads is saved, and ends quietly with 141" with scenarios {
   with_tool(() => {
     write_file("kids.txt", "Ada,1\n")
