@@ -496,6 +496,17 @@ test "a file in the folder's place is reported at once" with scenarios {
   })
 }
 
+test "a bad roster and a clash are both reported before a file in the folder's place"
+    with scenarios {
+  (ending, exit_code, words) =
+    each(("Ben,1,7000\nCleo\n", 2, "line 40"), ("Ben,1,7000\n", 1, "Ada and Ben"))
+  with_tool(() => {
+    write_file("kids.txt", "{slow_children(37)}Ada,1,7000\n{ending}")
+    outcome = run_command("class kids.txt kids.txt --seed 7")
+    expect outcome.exit_code == exit_code and outcome.stderr.contains(words)
+  })
+}
+
 test "a class whose list nobody reads is saved, and ends quietly with 141" with scenarios {
   with_tool(() => {
     write_file("kids.txt", "Ada,1\n")
