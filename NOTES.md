@@ -64,3 +64,7 @@ None.
 - A class's keys go two across and three down, and are read across.
 - A class's folder is only made once every child has a puzzle. If it can't be made, the message
   names the class's file too.
+- A link that leads nowhere, in the folder's own place, is reported at once like a file. One further
+  up the path looks like a missing folder, since the program may only look at the paths it's given,
+  and so is reported last.
+- A file in the folder's place is reported before a class's seeds are found to run out.

@@ -7,7 +7,7 @@ import ./svg { Element }
 fn class_of(levels: [Level]) -> List<Handout> {
   children =
     List.filled_by(levels.size, seat => Child { name: "Child {seat + 1}", level: levels[seat] })
-  seating.deal(children, 7)
+  seating.deal(seating.reserve(children), 7)
 }
 
 fn pages_of(booklet: Booklet) -> List<Element> {
@@ -58,7 +58,7 @@ test "each child's sheet and key are the ones that the key's level and seed draw
 test "a child with a seed has that very sheet, and the key to it" {
   seed = each(0, 7004, Int.max_value())
   children = [Child { name: "Ada", level: 1 }, Child { name: "Ben", level: 2, seed }]
-  pages = pages_of(draw(seating.deal(children, 9), "A class", :letter))
+  pages = pages_of(draw(seating.deal(seating.reserve(children), 9), "A class", :letter))
   puzzle = maker.make(2, seed)
 
   var sheet = svg.read(picture.draw(puzzle, seed, :sheet, :letter))

@@ -73,12 +73,12 @@ claim before picture.draw(puzzle, seed, side, _) {
 // paper that were asked for. Its keys are drawn nowhere but with its sheets.
 claim before booklet.draw(handouts, _, paper) {
   any cli.read<Options>(_, _, _, _, _) returned options {
-    any seating.deal(children, seed) returned dealt {
+    any seating.deal(chart, seed) returned dealt {
       options.command is :class(_, _)
         and paper == options.paper
         and (options.seed else seed) == seed
         and identical(dealt, handouts)
-        and any roster.parse(_) returned listed { listed == children }
+        and any roster.parse(_) returned listed { listed == chart.children() }
     }
   }
 }
@@ -161,12 +161,22 @@ fn make_class(roster_file: Path, folder: Path, seed: ClassSeed, paper: Paper) {
   claim before io.make_folders(_, _) { seating.deal returned _ }
   claim before io.save(_, _, _) { seating.deal returned _ and io.printed() == [] }
   claim io.printed() == [] or io.save returned _
+  claim never uses files except [files.read, io.make_folders, io.save]
+
+  // Dealing can take minutes. The given seeds are checked before it, and then the folder.
+  claim if fails seating.Clash(_) or fails seating.UnclearSeed(_) { seating.deal never called }
+  claim before check_folder(_) { seating.reserve returned _ }
+  claim before seating.deal(_, _) { check_folder returned _ }
 
   contents = io.read(roster_file) catch cause { fail UnreadableRoster { cause } }
-  handouts = seating.deal(roster.parse(contents), seed)
-  drawn = booklet.draw(handouts, "Follow Your Own Noodle, class {seed}", paper)
+  chart = seating.reserve(roster.parse(contents))
 
   name = "class-{seed}.html"
+  check_folder(folder) catch cause { fail UnsavedClass { name, cause } }
+
+  handouts = seating.deal(chart, seed)
+  drawn = booklet.draw(handouts, "Follow Your Own Noodle, class {seed}", paper)
+
   {
     io.make_folders(folder)
     io.save("{folder}/{name}", drawn.html)
@@ -183,6 +193,16 @@ fn make_class(roster_file: Path, folder: Path, seed: ClassSeed, paper: Paper) {
   })
 }
 
+// Fails as making the folder would, if something else is in its place or in that of one above it.
+fn check_folder(folder: Path) {
+  // This comes first, or a folder that another run has just made could pass for a broken link.
+  is_taken = io.exists(folder)
+  _ = io.Folder.open_to_read(folder) catch e {
+    is_broken_link = is_taken and e.reason is :missing | :invalid
+    if e.reason is :not_folder or is_broken_link { fail e }
+  }
+}
+
 fn run(options: Options, seed: Seed) {
   match options.command {
     :sheet(sheet) => make_sheet(sheet, seed, options.paper)
@@ -194,7 +214,9 @@ fn run(options: Options, seed: Seed) {
 fn main() -> u8 {
   // The exit code is 1 just when a class can't be dealt, or another command found no clear tangle.
   claim (result == 1)
-    == if seating.deal called { seating.deal failed _ } else { maker.make failed _ }
+    == (seating.reserve failed _
+      or seating.deal failed _
+      or (seating.reserve never called and maker.make failed _))
 
   options = cli.read<Options>("noodle") catch e { return cli.report(e) }
 

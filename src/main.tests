@@ -152,7 +152,7 @@ test "two packs can be made in one folder at the same time" with scenarios {
 const kids = "Ada, 2\nBen, 2\nCleo, 1\nDev, 5\n"
 
 fn class_file(contents: Str, seed: ClassSeed, paper: Paper = :letter) -> Text {
-  handouts = seating.deal(roster.parse(contents), seed)
+  handouts = seating.deal(seating.reserve(roster.parse(contents)), seed)
   booklet.draw(handouts, "Follow Your Own Noodle, class {seed}", paper).html
 }
 

@@ -39,7 +39,8 @@ test "either paper prints at true size, with the drawing centered" {
 
 test "a child's sheet is the usual one, with the name in place of the line for it" {
   paper = each(Paper.all)
-  [handout] = seating.deal([Child { name: "Zoë", level: 2 }], 7) else panic("one child, one sheet")
+  chart = seating.reserve([Child { name: "Zoë", level: 2 }])
+  [handout] = seating.deal(chart, 7) else panic("one child, one sheet")
   usual = draw(maker.make(2, 7000), 7000, :sheet, paper)
   blank = `font-size="5.5" text-anchor="end">Name ______________________<`
   named =

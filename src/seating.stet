@@ -22,6 +22,13 @@ pub type Handout { pub readonly child: Child, pub readonly seed: Int, pub readon
 // A child with a seed has a puzzle before the dealing starts, so that earlier ones can make way.
 type Seat = fresh(Child) | again(Handout)
 
+// A class that's ready to be dealt, since its given seeds can all be kept.
+pub type Chart { seats: List<Seat> }
+  claim every seat in @seats { is_for(seat, child_in(seat)) }
+  claim every place in 0..@seats.size { is_apart(@seats, place) }
+
+pub spec fn Chart.children(self) -> [Child] { @seats.map(child_in) }
+
 pub type OutOfSeeds { pub name: Text }
 
 // The seed on this child's line gives no clear tangle.
@@ -30,7 +37,27 @@ pub type UnclearSeed { pub name: Text, pub level: Level, pub seed: Int }
 // With both of these children's seeds, two neighbors would share an answer.
 pub type Clash { pub earlier: Text, pub later: Text }
 
-pub fn deal(children: [Child], class_seed: ClassSeed) -> List<Handout> {
+// Makes the puzzles of the children who have seeds, and refuses the first two that clash.
+pub fn reserve(children: [Child]) -> Chart {
+  claim if succeeds { result.children() == children }
+
+  // It doesn't wait for any other puzzle.
+  claim maker.make.calls.size <= children.count(child => child.seed is not none)
+
+  seats = children.map(seat_for)
+  for place, seat in seats {
+    invariant every earlier in 0..place { is_apart(seats, earlier) }
+
+    if seat is :again(handout) and shut_out(handout.puzzle, seats[place + 1..]) is some(other) {
+      fail Clash { earlier: handout.child.name, later: other.name }
+    }
+  }
+
+  Chart { seats }
+}
+
+pub fn deal(chart: Chart, class_seed: ClassSeed) -> List<Handout> {
+  spec children = chart.children()
   claim if succeeds {
     result.size == children.size
       and is_dealt(result, children, 1000 * class_seed, 1000 * class_seed + 1000)
@@ -63,22 +90,18 @@ pub fn deal(children: [Child], class_seed: ClassSeed) -> List<Handout> {
     every seat in 1..result.size { not can_copy(result[seat - 1].puzzle, result[seat].puzzle) }
   }
 
-  // If the given seeds can't be kept, no other puzzle is made first.
-  claim if fails Clash(_) or fails UnclearSeed(_) {
-    maker.make.calls.size <= children.count(child => child.seed is not none)
-  }
-
   first = seeds_per_class * class_seed
-  deal_from(children, first, first + seeds_per_class)
+  deal_from(chart, first, first + seeds_per_class)
 }
 
 // Uses the seeds from `first`, up to but not including `end`.
-fn deal_from(children: [Child], first: Int, end: Int) -> List<Handout> {
+fn deal_from(chart: Chart, first: Int, end: Int) -> List<Handout> {
+  spec children = chart.children()
   claim if succeeds {
     result.size == children.size and is_dealt(result, children, first, end)
   }
 
-  seats = reserve(children)
+  seats = chart.seats
   var handouts = List<Handout>(), next = first
   for place, seat in seats {
     invariant handouts.size == place and is_dealt(handouts, children, first, end)
@@ -106,18 +129,6 @@ fn deal_from(children: [Child], first: Int, end: Int) -> List<Handout> {
   }
 
   handouts
-}
-
-// Makes the puzzles of the children who have seeds, and refuses the first two that clash.
-fn reserve(children: [Child]) -> List<Seat> {
-  seats = children.map(seat_for)
-  for place, seat in seats {
-    if seat is :again(handout) and shut_out(handout.puzzle, seats[place + 1..]) is some(other) {
-      fail Clash { earlier: handout.child.name, later: other.name }
-    }
-  }
-
-  seats
 }
 
 fn seat_for(child: Child) -> Seat {
@@ -216,6 +227,13 @@ spec fn child_in(seat: Seat) -> Child {
 
 spec fn is_for(seat: Seat, child: Child) -> Bool {
   child_in(seat) == child and (seat is :fresh(_)) == (child.seed is none)
+}
+
+// If this child and the next both have seeds, neither can copy from the other.
+spec fn is_apart(seats: [Seat], place: Int) -> Bool {
+  if seats.get(place) is some(:again(one)) and seats.get(place + 1) is some(:again(other)) {
+    not can_copy(one.puzzle, other.puzzle)
+  }
 }
 
 // Whether a later child has a seed, and `answers.can_link` finds no way to the first such puzzle.
