@@ -27,9 +27,9 @@ None.
     level and the seed at its foot. Rules about sizes are for sheets, and not for these small keys.
 14. In a saved class, a child whose line has a seed has the very puzzle that `sheet` draws for that
     level and seed, and the key to it.
-15. A roster with no seeds gives the same file and list as it did before lines could have them.
-16. A name looks the same with or without the characters that are dropped from a roster. A roster
-    without those or special spaces gets the same puzzles and list as it did before they were.
+15. A roster with no dropped characters or special spaces gets the same puzzles and list as it
+    always has. If its names all read from left to right, it gets the same file too.
+16. A name looks the same with or without the characters that are dropped from a roster.
 17. A class that's refused saves nothing and makes no folder.
 
 ## Other rules
