@@ -1,8 +1,5 @@
 # Notes
 
-## Open questions
-None.
-
 ## What must always hold
 1. Each fork leads to exactly one bowl, and no two forks share a bowl.
 2. Only two strands meet at any crossing, and crossings are more than 1 cm apart.
@@ -17,27 +14,22 @@ None.
    in a pack or a class.
 9. The files that a pack or a class saves never depend on whether its list can be printed.
 10. At every gap, the nearest loose end is the one where the same noodle carries on: from either
-    end of a gap, its own other end is nearer than any end of another gap.
+    end of a gap, its own other end is nearer than any end of another gap, and a tie breaks the
+    rule. The ends are measured at the middle of the noodle, as the page gives them.
 11. Copying from a neighbor never gets a right answer: on two sheets in a row of a class, no fork
     number leads to the same bowl letter. That goes for children with seeds too, so two seeds that
     can't both be kept are refused.
-12. Each child gets exactly one sheet, at the roster's level, and it keeps every rule that other
-    sheets do.
-13. The key with a child's name shows that child's tangle, which `sheet --key` draws again from the
-    level and the seed at its foot. Rules about sizes are for sheets, and not for these small keys.
-14. In a saved class, a child whose line has a seed has the very puzzle that `sheet` draws for that
-    level and seed, and the key to it.
-15. A roster with no dropped characters or special spaces gets the same puzzles and list as it
-    always has. If its names all read from left to right, it gets the same file too.
-16. A name looks the same with or without the characters that are dropped from a roster.
-17. A class that's refused saves nothing and makes no folder.
+12. Each child gets exactly one sheet and a key to it, both with the child's name. They show the very
+    puzzle that `sheet` draws from the level and the seed at their foot. That's the roster's level,
+    and the roster's seed if the child's line has one. The sheet keeps every rule that other sheets
+    do, but rules about sizes aren't for the small keys.
+13. A name looks the same with or without the characters that are dropped from a roster.
+14. A class that's refused saves nothing and makes no folder.
 
 ## Other rules
 - A noodle may loop over itself. That counts as a crossing, and keeps the same rules.
 - Every noodle crosses at least one other, and goes over and under by turns.
 - A noodle may keep turning where it passes underneath, with no limit beyond being smooth.
-- A gap's ends are measured at the middle of the noodle, as the page gives them. Another gap's end
-  that's just as near as its own breaks rule 10.
 - A level may be harder than the last by length alone, or by crossings alone.
 - A fork may lead to the bowl straight across from it, so that ruling that one out is no shortcut.
 - The level sets the number of noodles: 2 at level 1, 3 at levels 2 to 4, 4 at 5 and 6, 5 at 7 and
