@@ -126,7 +126,8 @@ pub proof fn crossings_are_a_centimeter_apart(
   require a != c or b != d
   require geometry.share_point(a.segment, b.segment, on_a, on_b, scale)
   require geometry.share_point(c.segment, d.segment, on_c, on_d, scale)
-  claim geometry.gap_squared(a.segment, c.segment, on_a, on_c, scale) > 1000 * 1000 * scale * scale
+  claim geometry.distance_squared_at(a.segment, c.segment, on_a, on_c, scale)
+    > 1000 * 1000 * scale * scale
 
   no_contact_is_shallow(tangle, a, b, on_a, on_b, scale)
   no_contact_is_shallow(tangle, c, d, on_c, on_d, scale)
@@ -184,7 +185,8 @@ pub proof fn no_strands_touch_between_points(
 ) {
   require is_step(tangle, a), is_step(tangle, b), a.is_well_before(b)
   require scale > 0, 0 <= on_a <= scale, 0 <= on_b <= scale
-  require geometry.gap_squared(a.segment, b.segment, on_a, on_b, scale) <= 550 * 550 * scale * scale
+  require geometry.distance_squared_at(a.segment, b.segment, on_a, on_b, scale)
+    <= 550 * 550 * scale * scale
   claim is_within(21, a, b) or any crossing in tangle.crossings {
     is_within(21, a, crossing.first) and is_within(21, b, crossing.second)
   }
