@@ -84,7 +84,11 @@ claim before booklet.draw(handouts, _, paper) {
 }
 
 claim never uses picture.draw_named_sheet except [booklet.draw]
-claim never uses picture.draw_small_keys except [booklet.draw]
+claim never uses booklet.draw_small_keys except [booklet.draw]
+
+// No other code draws a tangle or its answers, so these rules cover every page.
+claim never uses picture.draw_tangle except [picture.draw, booklet.draw]
+claim never uses picture.answer_line except [picture.draw, booklet.draw]
 
 spec fn was_named(puzzle: Tangle, seed: Int) -> Bool {
   any cli.read<Options>(_, _, _, _, _) returned options {

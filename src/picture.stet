@@ -6,7 +6,6 @@ import ./curve { Vector }
 import ./field
 import ./grade { Grade }
 import ./lettering { Slot }
-import ./seating { Handout }
 import ./tangle { Tangle }
 import ./weave
 
@@ -31,7 +30,7 @@ fn print_style(paper: Paper) -> Html {
 const drawing_width = 279.0
 const drawing_height = 210.0
 
-const ink = "#33291f"
+pub const ink = "#33291f"
 const outline_width = 0.5
 
 // Pale enough for a crayon to show on it.
@@ -58,58 +57,30 @@ pub proof fn only_the_key_tells_noodles_apart(a: Int, b: Int) {
   claim noodle_color(:sheet, a) == noodle_color(:sheet, b)
 }
 
+// The top right corner, where a name stops short of the title.
+const corner = Slot { x: 267.0, y: 19.0, anchor: :right, size: 5.5, room: 135.0 }
+
 pub fn draw(puzzle: Tangle, seed: Int, side: Side, paper: Paper) -> Text {
   words = match side {
     :sheet => "Name ______________________"
     :key => "Answer key"
   }
 
-  corner: Html = "<text x=\"267\" y=\"19\" font-size=\"5.5\" text-anchor=\"end\">{words}</text>"
-  on_paper(paper, "{draw_heading(puzzle, seed, side, corner)}{draw_tangle(puzzle, side)}").xml()
+  label: Html = "<text x=\"{corner.x}\" y=\"{corner.y}\" font-size=\"{corner.size}\" text-anchor=\"end\">{words}</text>"
+  draw_page(puzzle, seed, side, paper, label).xml()
 }
 
-// A name takes the place of the line to write one on, and stops short of the title.
-const name_slot = Slot { x: 267.0, y: 19.0, anchor: :right, size: 5.5, room: 135.0 }
-
-pub fn draw_named_sheet(handout: Handout, paper: Paper) -> Html {
-  name = lettering.draw_name(handout.child.name, name_slot)
-  heading = draw_heading(handout.puzzle, handout.seed, :sheet, name)
-  on_paper(paper, "{heading}{draw_tangle(handout.puzzle, :sheet)}")
+// The name takes the place of the line to write one on.
+pub fn draw_named_sheet(puzzle: Tangle, seed: Int, name: Str, paper: Paper) -> Html {
+  draw_page(puzzle, seed, :sheet, paper, lettering.draw_name(name, corner))
 }
 
-// They go two across, since thirty Ws in 3 mm type are wider than a third of the page.
-pub const keys_per_page = 6
-
-pub fn draw_small_keys(handouts: [Handout], paper: Paper) -> Html {
-  require handouts.size <= keys_per_page
-
-  var keys = List<Html>()
-  for i, handout in handouts {
-    keys.push(draw_small_key(handout, 12 + 130 * (i % 2), 12 + 63 * (i / 2)))
-  }
-
-  on_paper(paper, "{keys}")
+fn draw_page(puzzle: Tangle, seed: Int, side: Side, paper: Paper, corner_label: Html) -> Html {
+  heading = draw_heading(puzzle, side, corner_label)
+  on_paper(paper, "{heading}{draw_foot(puzzle, seed)}{draw_tangle(puzzle, side)}")
 }
 
-// There's room for the longest name in type of 3.2 mm.
-const small_name_slot = Slot { x: 2.5, y: 6.0, anchor: :left, size: 4.5, room: 120.0 }
-
-fn draw_small_key(handout: Handout, x: Int, y: Int) -> Html {
-  level = Grade.of(handout.puzzle).level()
-  """
-    <g class="key" transform="translate({x},{y})">
-    <rect width="125" height="60" rx="2" fill="none" stroke="{ink}" stroke-width="0.2"/>
-    {lettering.draw_name(handout.child.name, small_name_slot)}
-    <g class="tangle" transform="translate(24.8,0.2) scale(0.27)">
-    {draw_tangle(handout.puzzle, :key)}</g>
-    <text x="2.5" y="57.8" font-size="3.2">{answers(handout.puzzle)}</text>
-    <text x="122.5" y="57.8" font-size="3.2" text-anchor="end">Level {level} of {grade.hardest} · seed {handout.seed}</text>
-    </g>
-
-    """
-}
-
-fn draw_tangle(puzzle: Tangle, side: Side) -> Html {
+pub fn draw_tangle(puzzle: Tangle, side: Side) -> Html {
   rows = puzzle.noodles.size
   var forks = List<Html>(), noodles = List<Html>(), bowls = List<Html>()
   for row in 0..rows {
@@ -123,7 +94,7 @@ fn draw_tangle(puzzle: Tangle, side: Side) -> Html {
   "{forks}{noodles}{bowls}"
 }
 
-fn on_paper(paper: Paper, drawing: Html) -> Html {
+pub fn on_paper(paper: Paper, drawing: Html) -> Html {
   x = number((drawing_width - paper.width) / 2.0)
   y = number((drawing_height - paper.height) / 2.0)
   width = number(paper.width)
@@ -154,7 +125,8 @@ pub fn caption(puzzle: Tangle, seed: Int) -> Text {
   facts.join(" · ")
 }
 
-fn answers(puzzle: Tangle) -> Text {
+// Which bowl each fork leads to, as in "1–B, 2–A".
+pub fn answer_line(puzzle: Tangle) -> Text {
   pairs = List.filled_by(puzzle.noodles.size, row => {
     "{row + 1}–{bowl_letters[puzzle.noodles[row].bowl]}"
   })
@@ -162,16 +134,22 @@ fn answers(puzzle: Tangle) -> Text {
   pairs.join(", ")
 }
 
-fn draw_heading(puzzle: Tangle, seed: Int, side: Side, corner: Html) -> Html {
+fn draw_heading(puzzle: Tangle, side: Side, corner_label: Html) -> Html {
   instruction = match side {
     :sheet => "Trace each noodle from its fork to its bowl."
-    :key => answers(puzzle)
+    :key => answer_line(puzzle)
   }
 
   """
     <text x="12" y="19" font-size="8" font-weight="bold">Follow Your Own Noodle</text>
     <text x="12" y="26.5" font-size="4.5">{instruction}</text>
-    {corner}
+    {corner_label}
+
+    """
+}
+
+fn draw_foot(puzzle: Tangle, seed: Int) -> Html {
+  """
     <text x="12" y="200" font-size="3.2">{caption(puzzle, seed)}</text>
 
     """

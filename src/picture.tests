@@ -1,5 +1,4 @@
 import ./maker
-import ./roster { Child }
 import ./samples
 
 fn swapped(side: Side, paper: Paper = :letter) -> Text {
@@ -39,11 +38,10 @@ test "either paper prints at true size, with the drawing centered" {
 
 test "a child's sheet is the usual one, with the name in place of the line for it" {
   paper = each(Paper.all)
-  chart = seating.reserve([Child { name: "Zoë", level: 2 }])
-  [handout] = seating.deal(chart, 7) else panic("one child, one sheet")
-  usual = draw(maker.make(2, 7000), 7000, :sheet, paper)
+  puzzle = maker.make(2, 7000)
+  usual = draw(puzzle, 7000, :sheet, paper)
   blank = `font-size="5.5" text-anchor="end">Name ______________________<`
   named =
     `font-size="5.50" text-anchor="end" lengthAdjust="spacingAndGlyphs" xml:space="preserve">Zoë<`
-  expect draw_named_sheet(handout, paper).text() == usual.replace(blank, named)
+  expect draw_named_sheet(puzzle, 7000, "Zoë", paper).text() == usual.replace(blank, named)
 }
