@@ -7,6 +7,9 @@ import ./roster { Child }
 import ./sketch
 import ./tangle { Tangle }
 
+// The terms that the claims use, such as `is_dealt` and `can_copy`, are defined there.
+part specs/seating
+
 pub const max_class_seed = 999_999_999
 pub type ClassSeed = Int where 0 <= it <= max_class_seed
 
@@ -26,8 +29,6 @@ type Seat = fresh(Child) | again(Handout)
 pub type Chart { seats: List<Seat> }
   claim every seat in @seats { is_for(seat, child_in(seat)) }
   claim every place in 0..@seats.size { is_apart(@seats, place) }
-
-pub spec fn Chart.children(self) -> [Child] { @seats.map(child_in) }
 
 pub type OutOfSeeds { pub name: Text }
 
@@ -68,19 +69,6 @@ pub fn deal(chart: Chart, class_seed: ClassSeed) -> List<Handout> {
     every seat, child in children {
       if child.seed is some(seed) {
         result[seat].seed == seed and is_made_by(result[seat].puzzle, child.level, seed)
-      }
-    }
-  }
-
-  // With no seeds in the roster, only the previous child matters.
-  claim if succeeds and children.all(child => child.seed is none) {
-    every seat, handout in result {
-      if seat == 0 {
-        are_unfit(1000 * class_seed, handout.seed, handout.child.level, none, [])
-      } else {
-        previous = result[seat - 1]
-        previous.seed < handout.seed
-          and are_unfit(previous.seed + 1, handout.seed, handout.child.level, previous.puzzle, [])
       }
     }
   }
@@ -206,92 +194,3 @@ fn shut_out(puzzle: Tangle, later: [Seat]) -> Child? {
 }
 
 fn forks_for(child: Child) -> Rows { sketch.plan_for(child.level).rows }
-
-spec fn is_made_by(puzzle: Tangle, level: Level, seed: Int) -> Bool {
-  maker.make(level, seed) returns made and identical(made, puzzle)
-}
-
-// Whether some fork number leads to the same bowl letter on both sheets.
-spec fn can_copy(one: Tangle, other: Tangle) -> Bool {
-  any fork, noodle in one.noodles {
-    fork < other.noodles.size and other.noodles[fork].bowl == noodle.bowl
-  }
-}
-
-spec fn child_in(seat: Seat) -> Child {
-  match seat {
-    :fresh(child) => child
-    :again(handout) => handout.child
-  }
-}
-
-spec fn is_for(seat: Seat, child: Child) -> Bool {
-  child_in(seat) == child and (seat is :fresh(_)) == (child.seed is none)
-}
-
-// If this child and the next both have seeds, neither can copy from the other.
-spec fn is_apart(seats: [Seat], place: Int) -> Bool {
-  if seats.get(place) is some(:again(one)) and seats.get(place + 1) is some(:again(other)) {
-    not can_copy(one.puzzle, other.puzzle)
-  }
-}
-
-// Whether a later child has a seed, and `answers.can_link` finds no way to the first such puzzle.
-spec fn is_dead_end(puzzle: Tangle, later: [Child]) -> Bool {
-  any seat, child in later {
-    child.seed is some(seed)
-      and (every other in later[..seat] { other.seed is none })
-      and maker.make(child.level, seed) returns made
-      and not answers.can_link(answers.of(puzzle), later[..seat].map(forks_for), answers.of(made))
-  }
-}
-
-// Whether each of these seeds gives no clear tangle, a dead end, or a puzzle that could be copied
-// from the neighbor.
-spec fn are_unfit(
-  first: Int,
-  end: Int,
-  level: Level,
-  neighbor: read Tangle?,
-  later: [Child],
-) -> Bool {
-  every seed in first..end {
-    if maker.make(level, seed) returns made {
-      (neighbor is some(other) and can_copy(other, made)) or is_dead_end(made, later)
-    }
-  }
-}
-
-// Just after the seed of the last child who wasn't given one.
-spec fn next_seed(handouts: [Handout], first: Int) -> Int {
-  claim result == first
-    or any handout in handouts { result == handout.seed + 1 and handout.child.seed is none }
-
-  last = handouts.last() else return first
-  if last.child.seed is none {
-    last.seed + 1
-  } else {
-    next_seed(handouts[..handouts.size - 1], first)
-  }
-}
-
-// The handouts are the first children's, in order, and none can be copied from the one before it.
-spec fn is_dealt(handouts: [Handout], children: [Child], first: Int, end: Int) -> Bool {
-  handouts.size <= children.size and every seat, handout in handouts {
-    handout.child == children[seat]
-      and (seat == 0 or not can_copy(handouts[seat - 1].puzzle, handout.puzzle))
-      and if handout.child.seed is none {
-        first <= handout.seed < end
-          and follows(handout, handouts[..seat], children[seat + 1..], first)
-      }
-  }
-}
-
-// A child without a seed has the first that fits, after those that the earlier children used up.
-spec fn follows(handout: Handout, earlier: [Handout], later: [Child], first: Int) -> Bool {
-  start = next_seed(earlier, first)
-  first <= start <= handout.seed and match earlier.last() {
-    some(neighbor) => are_unfit(start, handout.seed, handout.child.level, neighbor.puzzle, later)
-    none => are_unfit(start, handout.seed, handout.child.level, none, later)
-  }
-}
