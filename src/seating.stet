@@ -27,8 +27,8 @@ type Seat = fresh(Child) | again(Handout)
 
 // A class that's ready to be dealt, since its given seeds can all be kept.
 pub type Chart { seats: List<Seat> }
-  claim every seat in @seats { is_for(seat, child_in(seat)) }
-  claim every place in 0..@seats.size { is_apart(@seats, place) }
+  claim every seat in @seats { is_reserved_just_if_seeded(seat) }
+  claim every place in 0..@seats.size { shares_no_answer_with_next(@seats, place) }
 
 pub type OutOfSeeds { pub name: Text }
 
@@ -47,9 +47,10 @@ pub fn reserve(children: [Child]) -> Chart {
 
   seats = children.map(seat_for)
   for place, seat in seats {
-    invariant every earlier in 0..place { is_apart(seats, earlier) }
+    invariant every earlier in 0..place { shares_no_answer_with_next(seats, earlier) }
 
-    if seat is :again(handout) and shut_out(handout.puzzle, seats[place + 1..]) is some(other) {
+    if seat is :again(handout)
+        and unreachable_child(handout.puzzle, seats[place + 1..]) is some(other) {
       fail Clash { earlier: handout.child.name, later: other.name }
     }
   }
@@ -59,6 +60,9 @@ pub fn reserve(children: [Child]) -> Chart {
 
 pub fn deal(chart: Chart, class_seed: ClassSeed) -> List<Handout> {
   spec children = chart.children()
+
+  // Each child has a puzzle, in order, and any new one has the first seed that fits. The 1000 is
+  // written out so that changing `seeds_per_class`, and with it old classes' puzzles, breaks this.
   claim if succeeds {
     result.size == children.size
       and is_dealt(result, children, 1000 * class_seed, 1000 * class_seed + 1000)
@@ -104,12 +108,8 @@ fn deal_from(chart: Chart, first: Int, end: Int) -> List<Handout> {
     match seat {
       :again(handout) => handouts.push(handout)
       :fresh(child) => {
-        found = match handouts.last() {
-          some(neighbor) => first_fit(child, next, end, neighbor.puzzle, later)
-          none => first_fit(child, next, end, none, later)
-        }
-
-        handout = found else fail OutOfSeeds { name: child.name }
+        handout = first_fit(child, next, end, handouts.last(), later)
+          else fail OutOfSeeds { name: child.name }
         next = handout.seed + 1
         handouts.push(handout)
       }
@@ -120,7 +120,9 @@ fn deal_from(chart: Chart, first: Int, end: Int) -> List<Handout> {
 }
 
 fn seat_for(child: Child) -> Seat {
-  claim if succeeds { is_for(result, child) }
+  claim if succeeds {
+    child_in(result) == child and is_reserved_just_if_seeded(result)
+  }
 
   // It only fails for a seed that gives no clear tangle, and then names that seed's child.
   claim fails == maker.make failed _
@@ -134,19 +136,20 @@ fn seat_for(child: Child) -> Seat {
   :again(Handout { child, seed, puzzle })
 }
 
+// The puzzle of the first seed in the range that suits both the neighbor and the later children.
 fn first_fit(
   child: Child,
   first: Int,
   end: Int,
-  neighbor: read Tangle?,
+  neighbor: read Handout?,
   later: [Seat],
 ) -> Handout? {
   proved require child.seed is none
-  proved require every seat in later { is_for(seat, child_in(seat)) }
+  proved require every seat in later { is_reserved_just_if_seeded(seat) }
   claim if result is some(found) {
     found.child == child
       and first <= found.seed < end
-      and (if neighbor is some(other) { not can_copy(other, found.puzzle) })
+      and (if neighbor is some(other) { not can_copy(other.puzzle, found.puzzle) })
       and if later.first() is some(:again(other)) { not can_copy(found.puzzle, other.puzzle) }
   }
 
@@ -156,11 +159,11 @@ fn first_fit(
     invariant are_unfit(first, seed, child.level, neighbor, later.map(child_in))
 
     puzzle = maker.make(child.level, seed) catch maker.NoTangleFound(_) { continue }
-    if neighbor is some(other) and answers.share_one(answers.of(other), answers.of(puzzle)) {
+    if neighbor is some(other) and answers.share_one(answers.of(other.puzzle), answers.of(puzzle)) {
       continue
     }
 
-    if shut_out(puzzle, later) is not none { continue }
+    if unreachable_child(puzzle, later) is not none { continue }
 
     return Handout { child, seed, puzzle }
   }
@@ -170,8 +173,8 @@ fn first_fit(
 
 // The next child with a seed, if there's no way from this puzzle to theirs without two neighbors
 // sharing an answer.
-fn shut_out(puzzle: Tangle, later: [Seat]) -> Child? {
-  proved require every seat in later { is_for(seat, child_in(seat)) }
+fn unreachable_child(puzzle: Tangle, later: [Seat]) -> Child? {
+  proved require every seat in later { is_reserved_just_if_seeded(seat) }
   claim if result is not none { is_dead_end(puzzle, later.map(child_in)) }
   claim if result is none and later.first() is some(:again(other)) {
     not can_copy(puzzle, other.puzzle)

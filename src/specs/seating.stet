@@ -22,12 +22,13 @@ spec fn child_in(seat: Seat) -> Child {
   }
 }
 
-spec fn is_for(seat: Seat, child: Child) -> Bool {
-  child_in(seat) == child and (seat is :fresh(_)) == (child.seed is none)
+// Whether the seat already has a puzzle if its child has a seed, and has none otherwise.
+spec fn is_reserved_just_if_seeded(seat: Seat) -> Bool {
+  (seat is :fresh(_)) == (child_in(seat).seed is none)
 }
 
 // If this child and the next both have seeds, neither can copy from the other.
-spec fn is_apart(seats: [Seat], place: Int) -> Bool {
+spec fn shares_no_answer_with_next(seats: [Seat], place: Int) -> Bool {
   if seats.get(place) is some(:again(one)) and seats.get(place + 1) is some(:again(other)) {
     not can_copy(one.puzzle, other.puzzle)
   }
@@ -49,12 +50,12 @@ spec fn are_unfit(
   first: Int,
   end: Int,
   level: Level,
-  neighbor: read Tangle?,
+  neighbor: read Handout?,
   later: [Child],
 ) -> Bool {
   every seed in first..end {
     if maker.make(level, seed) returns made {
-      (neighbor is some(other) and can_copy(other, made)) or is_dead_end(made, later)
+      (neighbor is some(other) and can_copy(other.puzzle, made)) or is_dead_end(made, later)
     }
   }
 }
@@ -79,16 +80,19 @@ spec fn is_dealt(handouts: [Handout], children: [Child], first: Int, end: Int) -
       and (seat == 0 or not can_copy(handouts[seat - 1].puzzle, handout.puzzle))
       and if handout.child.seed is none {
         first <= handout.seed < end
-          and follows(handout, handouts[..seat], children[seat + 1..], first)
+          and has_first_seed_that_fits(handout, handouts[..seat], children[seat + 1..], first)
       }
   }
 }
 
 // A child without a seed has the first that fits, after those that the earlier children used up.
-spec fn follows(handout: Handout, earlier: [Handout], later: [Child], first: Int) -> Bool {
+spec fn has_first_seed_that_fits(
+  handout: Handout,
+  earlier: [Handout],
+  later: [Child],
+  first: Int,
+) -> Bool {
   start = next_seed(earlier, first)
-  first <= start <= handout.seed and match earlier.last() {
-    some(neighbor) => are_unfit(start, handout.seed, handout.child.level, neighbor.puzzle, later)
-    none => are_unfit(start, handout.seed, handout.child.level, none, later)
-  }
+  first <= start <= handout.seed
+    and are_unfit(start, handout.seed, handout.child.level, earlier.last(), later)
 }
