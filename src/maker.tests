@@ -1,6 +1,8 @@
 import ./audit
 import ./picture
-import ./samples { Move, above_straight, climb_across_two, lane_change, swap_at, turtle }
+import ./samples {
+  Move, above_straight, climb_across_two, climb_beside_fork, detour, lane_change, swap_at,
+}
 
 test "a seed always gives the same tangle, and another seed gives another" {
   expect make(2, 5).noodles == make(2, 5).noodles
@@ -60,12 +62,6 @@ test "any seed gives a drawing that keeps the rules" (level: Level, seed: Int) {
 
 // The maker leaves more room than the inspection asks for, so its tangles seldom come this close.
 test "a tangle that only just passes is still drawn clearly" {
-  climb = [
-    Move { length: 5 },
-    Move { length: 16, degrees: -90.0 },
-    Move { length: 84 },
-    Move { length: 16, degrees: 90.0 },
-  ]
   tight_loop = [
     Move { length: 60 },
     Move { length: 39, degrees: 270.0 },
@@ -74,17 +70,11 @@ test "a tangle that only just passes is still drawn clearly" {
     Move { length: 40 },
   ]
   noodles = each(
-    swap_at(30.8),  // The crossing is barely steep enough.
-    // They pass at 8 mm.
-    above_straight(lane_change(20, 90.0, 72.8) + lane_change(20, -90.0, 72.8)),
-    // It skirts the top.
-    above_straight(lane_change(20, -90.0, 40.3) + lane_change(20, 90.0, 40.3)),
+    swap_at(30.8),                        // The crossing is barely steep enough.
+    above_straight(detour(90.0, 72.8)),   // They pass at 8 mm.
+    above_straight(detour(-90.0, 40.3)),  // It skirts the top.
     above_straight(tight_loop + lane_change(1, 45.0, 24.0)),
-    // The crossing is next to a fork.
-    [
-      turtle(0, 2, lane_change(100, 90.0, 81.0)),
-      turtle(1, 2, climb + lane_change(110, 90.0, 23.0)),
-    ],
+    climb_beside_fork(15),  // The crossing is next to a fork.
   )
   check_drawing(tangle.inspect(noodles))
 }

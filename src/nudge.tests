@@ -1,4 +1,4 @@
-import ./samples { Move, above_straight, lane_change, swap_at, turtle }
+import ./samples { Move, above_straight, detour, lane_change, swap_at, turtle }
 
 fn draft_of(noodles: [Noodle]) -> Draft {
   Draft {
@@ -22,7 +22,7 @@ test "a shallow crossing is opened up" {
 }
 
 test "strands that graze are parted" {
-  grazing = above_straight(lane_change(20, 90.0, 78.0) + lane_change(30, -90.0, 78.0))
+  grazing = above_straight(detour(90.0, 78.0, stay: 30))
   expect tangle.inspect(grazing) fails :grazing
   expect crossings_after_repair(grazing) == 0
 }

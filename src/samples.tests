@@ -50,6 +50,11 @@ pub fn lane_change(lead: Int, degrees: F64, drop: F64) -> List<Move> {
   ]
 }
 
+// Leaves the row by `depth` mm, downward if `degrees` is positive, and comes back after `stay` mm.
+pub fn detour(degrees: F64, depth: F64, stay: Int = 20) -> List<Move> {
+  lane_change(20, degrees, depth) + lane_change(stay, -degrees, depth)
+}
+
 // Two noodles that swap rows, and cross once at twice this angle.
 pub fn swap_at(degrees: F64) -> List<Noodle> {
   [turtle(0, 2, lane_change(1, degrees, 81.0)), turtle(1, 2, lane_change(1, -degrees, 81.0))]
@@ -66,4 +71,16 @@ pub fn climb_across_two(degrees: F64, spacing: F64) -> List<Noodle> {
     turtle(1, 3, lane_change(115, 90.0, 54.0)),
     turtle(2, 3, lane_change(25, -degrees, 108.0)),
   ]
+}
+
+// The second noodle climbs straight up past the first one's fork, `distance` mm out from it, and
+// the first then drops behind it. Its turn upward takes 10 mm.
+pub fn climb_beside_fork(distance: Int) -> List<Noodle> {
+  climb = [
+    Move { length: distance - 10 },
+    Move { length: 16, degrees: -90.0 },
+    Move { length: 84 },
+    Move { length: 16, degrees: 90.0 },
+  ]
+  [turtle(0, 2, lane_change(100, 90.0, 81.0)), turtle(1, 2, climb + lane_change(110, 90.0, 23.0))]
 }

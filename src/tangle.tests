@@ -1,4 +1,6 @@
-import ./samples { Move, above_straight, climb_across_two, lane_change, swap_at, turtle }
+import ./samples {
+  Move, above_straight, climb_across_two, climb_beside_fork, detour, lane_change, swap_at, turtle,
+}
 
 test "straight noodles, and noodles that cross squarely, are accepted" {
   expect inspect(above_straight([])).crossings.is_empty()
@@ -20,11 +22,6 @@ test "a noodle must run from its own fork to its own bowl" {
   expect inspect([Noodle { ..good[0], bowl: 0 }, Noodle { ..good[1], bowl: 1 }]) fails :misjoined
   expect inspect([good[0], Noodle { ..good[1], bowl: 2 }]) fails :misjoined
   expect inspect([good[0], Noodle { ..good[1], points: [] }]) fails :misjoined
-}
-
-// Leaves the row by `depth` mm, downward if `degrees` is positive, and comes back.
-fn detour(degrees: F64, depth: F64) -> List<Move> {
-  lane_change(20, degrees, depth) + lane_change(20, -degrees, depth)
 }
 
 test "a noodle must stay on the field" {
@@ -84,17 +81,8 @@ test "three strands may not meet, or nearly meet" {
 }
 
 test "a crossing may not crowd a fork" {
-  // The second noodle climbs straight up, 10 mm out or 15 mm out, and the first then drops behind
-  // it.
-  late = turtle(0, 2, lane_change(100, 90.0, 81.0))
-  climb = [
-    Move { length: 16, degrees: -90.0 },
-    Move { length: 84 },
-    Move { length: 16, degrees: 90.0 },
-  ]
-  rejoin = lane_change(110, 90.0, 23.0)
-  expect inspect([late, turtle(1, 2, climb + rejoin)]) fails :bunched
-  expect inspect([late, turtle(1, 2, [Move { length: 5 }] + climb + rejoin)]) succeeds
+  expect inspect(climb_beside_fork(10)) fails :bunched
+  expect inspect(climb_beside_fork(15)) succeeds
 }
 
 test "a gap may not have another gap's end nearer than its own" {

@@ -1,4 +1,4 @@
-import ./samples { above_straight, lane_change, swap_at }
+import ./samples { above_straight, detour, swap_at }
 import ./tangle { Tangle }
 
 fn shown(puzzle: Tangle, row: Int) -> List<List<Vector>> {
@@ -25,8 +25,7 @@ test "a gap clears the strand on top, and is wider where they slant" {
 }
 
 test "noodles go over and under by turns" {
-  dip = lane_change(20, 90.0, 100.0) + lane_change(20, -90.0, 100.0)
-  woven = tangle.inspect(above_straight(dip))
+  woven = tangle.inspect(above_straight(detour(90.0, 100.0)))
   expect woven.crossings.map(crossing => layers(woven.crossings, crossing).0.noodle) == [0, 1]
   expect shown(woven, 0).size == 2 and shown(woven, 1).size == 2
 }
