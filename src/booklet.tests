@@ -1,13 +1,12 @@
 import ./audit
+import ./classes { unseeded }
 import ./grade { Level }
 import ./maker
 import ./roster { Child }
 import ./svg { Element }
 
-fn class_of(levels: [Level]) -> List<Handout> {
-  children =
-    List.filled_by(levels.size, seat => Child { name: "Child {seat + 1}", level: levels[seat] })
-  seating.deal(seating.reserve(children), 7)
+fn booklet_for(children: [Child], class_seed: seating.ClassSeed, paper: Paper) -> Booklet {
+  draw(seating.deal(seating.reserve(children), class_seed), "A class", paper)
 }
 
 fn pages_of(booklet: Booklet) -> List<Element> {
@@ -16,16 +15,27 @@ fn pages_of(booklet: Booklet) -> List<Element> {
 
 fn words_of(element: Element) -> List<Text> { element.named("text").map(line => line.text) }
 
+// The name is the fifth thing on a child's sheet, and nothing else differs from the usual one.
+fn check_named_sheet(page: Element, name: Str, usual_sheet: Str) {
+  name_place = 4
+  expect page.children[name_place].text == name
+
+  var usual = svg.read(usual_sheet)
+  usual.children[name_place] = page.children[name_place]
+  expect page == usual
+}
+
 test "there's a page for each child, and then one for every six keys" {
   set_time_limit(120s)
-  (children, keys) = each((1, "1"), (6, "6"), (7, "6 1"), (12, "6 6"), (40, "6 6 6 6 6 6 4"))
-  booklet = draw(class_of(List.filled(children, 1)), "A class", :letter)
+  (count, keys) = each((1, "1"), (6, "6"), (7, "6 1"), (12, "6 6"), (40, "6 6 6 6 6 6 4"))
+  children = unseeded(List.filled(count, 1))
+  booklet = booklet_for(children, 7, :letter)
   pages = pages_of(booklet)
   expect booklet.pages == pages.size and pages.all(page => page.name == "svg")
-  expect pages[children..].map(page => "{page.groups("key").size}").join(" ") == keys
+  expect pages[count..].map(page => "{page.groups("key").size}").join(" ") == keys
 
-  names = List.filled_by(children, seat => "Child {seat + 1}")
-  expect pages[..children].map(page => words_of(page)[2]) == names
+  names = children.map(child => child.name)
+  expect pages[..count].map(page => words_of(page)[2]) == names
   expect pages.flat_map(page => page.groups("key")).map(key => words_of(key)[0]) == names
 }
 
@@ -33,7 +43,7 @@ test "each child's sheet and key are the ones that the key's level and seed draw
   set_time_limit(120s)
   paper = each(Paper.all)
   levels: List<Level> = [2, 2, 1, 5, 3, 1, 4]
-  pages = pages_of(draw(class_of(levels), "A class", paper))
+  pages = pages_of(booklet_for(unseeded(levels), 7, paper))
   keys = pages.flat_map(page => page.groups("key"))
   expect keys.size == levels.size
 
@@ -47,23 +57,16 @@ test "each child's sheet and key are the ones that the key's level and seed draw
 
     expect key.groups("tangle")[0].children == svg.read(usual_key).named("g")
     expect answers == words_of(svg.read(usual_key))[1]
-
-    // The name is the fifth thing on a sheet, and nothing else differs.
-    var sheet = svg.read(usual_sheet)
-    sheet.children[4] = pages[seat].children[4]
-    expect pages[seat] == sheet and sheet.children[4].text == name
+    check_named_sheet(pages[seat], name, usual_sheet)
   }
 }
 
 test "a child with a seed has that very sheet, and the key to it" {
   seed = each(0, 7004, Int.max_value())
   children = [Child { name: "Ada", level: 1 }, Child { name: "Ben", level: 2, seed }]
-  pages = pages_of(draw(seating.deal(seating.reserve(children), 9), "A class", :letter))
+  pages = pages_of(booklet_for(children, 9, :letter))
   puzzle = maker.make(2, seed)
-
-  var sheet = svg.read(picture.draw(puzzle, seed, :sheet, :letter))
-  sheet.children[4] = pages[1].children[4]
-  expect pages[1] == sheet and sheet.children[4].text == "Ben"
+  check_named_sheet(pages[1], "Ben", picture.draw(puzzle, seed, :sheet, :letter))
 
   key = pages[2].groups("key")[1]
   usual_key = svg.read(picture.draw(puzzle, seed, :key, :letter))
@@ -72,6 +75,6 @@ test "a child with a seed has that very sheet, and the key to it" {
 }
 
 test "the file needs no script, and no other file" {
-  html = draw(class_of([1]), "A class", :a4).html
+  html = booklet_for(unseeded([1]), 7, :a4).html
   expect not ["<script", "<link", "<img", "href", "src=", "url("].any(word => html.contains(word))
 }

@@ -1,6 +1,7 @@
 // These tests run the real main on a simulated machine.
 import sim
 import server/scenarios { CommandResult, check_concurrent, read_file, run_command, write_file }
+import ./classes { TightLevel, roster_of, unseeded }
 
 fn with_tool(scene: fn()) { scenarios.run(main, autostart: false, scene) }
 
@@ -368,19 +369,16 @@ test "seeds that would let neighbors copy exit with 1, and nothing is made or pr
 }
 
 // Making their puzzles takes minutes, so a test that waits for them runs out of time.
-fn slow_children(count: Int) -> Text { List.filled_by(count, i => "Child {i + 1},10\n").join("") }
+const slow_children = unseeded([10; 40])
 
 test "a clash at the end of a slow class is refused at once" with scenarios {
   with_tool(() => {
-    write_file("kids.txt", "{slow_children(38)}Ada,1,7000\nBen,1,7000\n")
+    write_file("kids.txt", "{roster_of(slow_children[..38])}Ada,1,7000\nBen,1,7000\n")
     outcome = run_command("class kids.txt week --seed 7")
     expect outcome.exit_code == 1 and outcome.stdout == "" and not has_folder("week")
     expect outcome.stderr.starts_with("noodle: Ada and Ben can't both keep their seeds")
   })
 }
-
-// These levels have the fewest answers, so their seeds clash the most.
-type TightLevel = Int where 1 <= it <= 2
 
 test "doing as each refusal first advises leads to a saved class" (lines: [(TightLevel, Seed); 4])
     with scenarios {
@@ -429,14 +427,13 @@ test "a child at level 5 can sit between two whose seeds would clash" with scena
 }
 
 test "a wrong roster exits with 2, and nothing is made or printed" with scenarios {
-  crowd = List.filled_by(41, i => "Child {i + 1},1\n").join("")
   bad_seed = "the seed isn't a whole number from 0 to 9223372036854775807"
-  (contents, message) = each<(Str, Text)>(
+  (contents, message) = each<(Text, Text)>(
     ("Ada,2\n\nBen,11\nCleo\n", "line 3: the level isn't a whole number from 1 to 10"),
     ("Emma,2\nBen,1\n Emma ,4\n", "line 3: an earlier child has the same name"),
     ("Ada,1\n\u{200b}\n\u{a0},1\n", "line 3: the name is missing"),
     ("\u{feff}Ada,1\nBen,2\n\u{feff}Ada\u{a0},1\n", "line 3: an earlier child has the same name"),
-    (crowd[..], "line 41: a class can't have more than 40 children"),
+    (roster_of(unseeded([1; 41])), "line 41: a class can't have more than 40 children"),
     ("Ada,2,7000\n\nBen,2,seed 7004\n", "line 3: {bad_seed}"),
     ("Ada,2,7000\nBen,2,9223372036854775808\n", "line 2: {bad_seed}"),
     ("Ada,2,\nBen,2,7004,\n", "line 2: there are more than two commas, and a name can't have one"),
@@ -488,7 +485,7 @@ test "a class that can't be saved exits with 3, names its file and prints no lis
 test "a file in the folder's place is reported at once" with scenarios {
   folder = each("kids.txt", "kids.txt/week")
   with_tool(() => {
-    write_file("kids.txt", slow_children(40))
+    write_file("kids.txt", roster_of(slow_children))
     expect run_command("class kids.txt {folder} --seed 7") == CommandResult {
       exit_code: 3,
       stderr: "noodle: can't save class-7.html: \"{folder}\": it isn't a folder\n",
@@ -501,7 +498,7 @@ test "a bad roster and a clash are both reported before a file in the folder's p
   (ending, exit_code, words) =
     each(("Ben,1,7000\nCleo\n", 2, "line 40"), ("Ben,1,7000\n", 1, "Ada and Ben"))
   with_tool(() => {
-    write_file("kids.txt", "{slow_children(37)}Ada,1,7000\n{ending}")
+    write_file("kids.txt", "{roster_of(slow_children[..37])}Ada,1,7000\n{ending}")
     outcome = run_command("class kids.txt kids.txt --seed 7")
     expect outcome.exit_code == exit_code and outcome.stderr.contains(words)
   })

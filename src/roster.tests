@@ -1,6 +1,5 @@
 import sim
-
-fn numbered(count: Int) -> Text { List.filled_by(count, i => "Child {i + 1},1\n").join("") }
+import ./classes { roster_of, unseeded }
 
 test "a roster gives its children in order, without the spacing around them" {
   expect parse("\u{feff}Zoë,3\r\n\r\n  Mary  Jo ,  1 \r\n \t\nTom & <Jo>,10\r") == [
@@ -81,18 +80,13 @@ test "names that differ at all can share a class" {
 }
 
 test "a class has up to 40 children, and a 41st child's line is bad" {
-  expect parse("\n{numbered(40)}\n\n").size == 40
-  expect parse("\n{numbered(42)}") fails Invalid.line(42, :too_many)
+  expect parse("\n{roster_of(unseeded([1; 40]))}\n\n").size == 40
+  expect parse("\n{roster_of(unseeded([1; 42]))}") fails Invalid.line(42, :too_many)
 }
 
 test "any bytes are refused, or give children who read back the same" (noise: List<u8>) {
   children = parse(concat(["Ada,2\n", noise, ",3"])) catch Invalid(_) { return }
-  lines = children.map(child => {
-    seed = child.seed.map(given => ",{given}") else ""
-    "{child.name},{child.level}{seed}\n"
-  })
-
-  expect parse(lines.join("")) == children
+  expect parse(roster_of(children)) == children
 }
 
 // Unicode's category Zs, and the marks that README.md lists.

@@ -1,9 +1,6 @@
+import ./classes { TightLevel, numbered, unseeded }
 import ./grade { Level }
 import ./picture
-
-fn class_of(levels: [Level]) -> List<Child> {
-  List.filled_by(levels.size, seat => Child { name: "Child {seat + 1}", level: levels[seat] })
-}
 
 fn seeds_of(handouts: [Handout]) -> List<Int> { handouts.map(handout => handout.seed) }
 
@@ -13,13 +10,13 @@ fn seeds_for(children: [Child], class_seed: ClassSeed) -> List<Int> {
 
 test "each child starts just after the previous child's seed" {
   set_time_limit(120s)
-  expect seeds_for(class_of([2, 2, 1, 5]), 7) == [7000, 7004, 7005, 7006]
-  expect seeds_for(class_of([1; 7]), 0) == [0, 2, 4, 7, 8, 10, 11]
-  expect seeds_for(class_of([3, 1]), 999_999_999) == [999_999_999_000, 999_999_999_004]
+  expect seeds_for(unseeded([2, 2, 1, 5]), 7) == [7000, 7004, 7005, 7006]
+  expect seeds_for(unseeded([1; 7]), 0) == [0, 2, 4, 7, 8, 10, 11]
+  expect seeds_for(unseeded([3, 1]), 999_999_999) == [999_999_999_000, 999_999_999_004]
 }
 
 test "the last seed can be used, and then the seeds have run out" {
-  chart = reserve(class_of([1, 1, 1]))
+  chart = reserve(unseeded([1, 1, 1]))
   expect seeds_of(deal_from(chart, 0, 5)) == [0, 2, 4]
   expect deal_from(chart, 0, 4) fails OutOfSeeds { name: "Child 3" }
   expect deal_from(chart, 0, 3) fails OutOfSeeds { name: "Child 3" }
@@ -43,7 +40,7 @@ test "a seed is passed over just when its key shares an answer with the neighbor
   class_seed: ClassSeed,
 ) {
   set_time_limit(120s)
-  children = class_of([first, second, third])
+  children = unseeded([first, second, third])
   handouts = deal(reserve(children), class_seed)
   expect handouts.map(handout => handout.child) == children
 
@@ -61,29 +58,22 @@ test "a seed is passed over just when its key shares an answer with the neighbor
   }
 }
 
-// Each child is given as a level and a seed.
-fn class_with(lines: [(Level, Int?)]) -> List<Child> {
-  List.filled_by(lines.size, seat => {
-    Child { name: "Child {seat + 1}", level: lines[seat].0, seed: lines[seat].1 }
-  })
-}
-
 test "a child with a seed uses up none of the class's, even if it's one of them" {
-  expect seeds_for(class_with([(1, 7001), (1, none), (1, none)]), 7) == [7001, 7000, 7001]
-  expect seeds_for(class_with([(1, none), (1, 7007), (1, none)]), 7) == [7000, 7007, 7002]
-  expect seeds_of(deal_from(reserve(class_with([(1, none), (1, 7)])), 0, 1)) == [0, 7]
+  expect seeds_for(numbered([(1, 7001), (1, none), (1, none)]), 7) == [7001, 7000, 7001]
+  expect seeds_for(numbered([(1, none), (1, 7007), (1, none)]), 7) == [7000, 7007, 7002]
+  expect seeds_of(deal_from(reserve(numbered([(1, none), (1, 7)])), 0, 1)) == [0, 7]
 }
 
 test "the children on both sides of one with a seed make way" {
   // Seeds 7000, 7002 and 7008 have the same answers at level 1.
-  expect seeds_for(class_with([(1, none), (1, 7008)]), 7) == [7001, 7008]
-  expect seeds_for(class_with([(1, 7008), (1, none)]), 7) == [7008, 7001]
+  expect seeds_for(numbered([(1, none), (1, 7008)]), 7) == [7001, 7008]
+  expect seeds_for(numbered([(1, 7008), (1, none)]), 7) == [7008, 7001]
 }
 
 test "a child several seats earlier makes way, if nobody in between could" {
   // No row of sheets with three forks goes from seed 7000's answers to seed 7008's.
-  expect seeds_for(class_with([(2, none), (2, none), (2, 7008)]), 7) == [7001, 7007, 7008]
-  expect seeds_for(class_with([(2, none), (5, none), (2, 7008)]), 7)[0] == 7000
+  expect seeds_for(numbered([(2, none), (2, none), (2, 7008)]), 7) == [7001, 7007, 7008]
+  expect seeds_for(numbered([(2, none), (5, none), (2, 7008)]), 7)[0] == 7000
 }
 
 test "two seeds clash if neighbors would have to share an answer" {
@@ -93,12 +83,12 @@ test "two seeds clash if neighbors would have to share an answer" {
     ([(1, 7000), (1, none), (1, 7001)], "Child 3"),
     ([(2, 7000), (3, none), (4, none), (2, 7008), (1, none)], "Child 4"),
   )
-  expect reserve(class_with(lines)) fails Clash { earlier: "Child 1", later }
+  expect reserve(numbered(lines)) fails Clash { earlier: "Child 1", later }
 }
 
 test "children who aren't neighbors can have the same puzzle again" {
   between = each(1, 2, 5)
-  seeds = seeds_for(class_with([(2, 7004), (between, none), (2, 7004)]), 7)
+  seeds = seeds_for(numbered([(2, 7004), (between, none), (2, 7004)]), 7)
   expect seeds[0] == 7004 and seeds[2] == 7004
 }
 
@@ -135,8 +125,6 @@ fn Model.deal(edit self, children: [Child], next: Int, taken: Set<Text>) -> List
   none
 }
 
-// These levels have the fewest answers to choose from, and are the quickest to make.
-type TightLevel = Int where 1 <= it <= 2
 type AnySeed = Int where it >= 0
 
 test "a class has the earliest seeds that suit everyone, and is only refused if none do" (
@@ -144,7 +132,7 @@ test "a class has the earliest seeds that suit everyone, and is only refused if 
   class_seed: ClassSeed,
 ) {
   set_time_limit(120s)
-  children = class_with(lines.map(((level, seed)) => (level, seed)))
+  children = numbered(lines.map(((level, seed)) => (level, seed)))
   var model = Model {}
   match model.deal(children, 1000 * class_seed, Set()) {
     some(seeds) => expect seeds_for(children, class_seed) == seeds
