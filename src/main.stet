@@ -2,46 +2,13 @@
 import cli
 import io
 import ./booklet
-import ./grade { Grade, Level }
+import ./command_line { Options, PackOptions, Seed, SheetOptions }
+import ./grade { Grade }
 import ./maker
 import ./picture { Paper, Side }
 import ./roster
 import ./seating { ClassSeed }
 import ./tangle { Tangle }
-
-// Makes tangled-noodle tracing sheets as SVG.
-data Options {
-  seed: Seed?,             // the same seed gives the same sheets (default: a random one)
-  paper: Paper = :letter,  // the paper size
-  command: Command,
-}
-  where not (command is :class(_, _)) or (seed else 0) <= seating.max_class_seed,
-    "--seed can't be above 999999999 for a class"
-
-type Command =
-  | sheet(SheetOptions)                  // make one sheet, or its key
-  | pack(folder: cli.File, PackOptions)  // save a sheet and a key for each level
-  // save a class's named sheets and their keys, as one file to print
-  // example: noodle class kids.txt week, where each line of kids.txt is like `Mary Jo, 2`
-  // to give a child the same sheet again, add the seed from its foot, as in `Ben, 2, 7004`
-  | class(roster: cli.File, folder: cli.File)
-
-data SheetOptions {
-  level: Level?,   // from 1, the easiest, to 10 (default: 3, except with --key)
-  key: Bool,       // draw the key, which needs --level and --seed from the foot of its sheet
-  out: cli.File?,  // save it here, and don't print it
-}
-
-data PackOptions {
-  from: Level = grade.easiest,  // the first level
-  to: Level = grade.hardest,    // the last level
-} where from <= to, "--from is above --to"
-
-Options is cli.Cli { paper as "--paper", command as "COMMAND" }
-SheetOptions is cli.Cli { out as "-o --out" }
-PackOptions is cli.Cli
-
-type Seed = Int where it >= 0
 
 const default_level = 3
 
@@ -223,15 +190,6 @@ fn main() -> u8 {
       or (seating.reserve never called and maker.make failed _))
 
   options = cli.read<Options>("noodle") catch e { return cli.report(e) }
-
-  // With a random seed or the default level, this would be the key to some other sheet.
-  if options.command is :sheet(sheet)
-      and sheet.key
-      and (sheet.level is none or options.seed is none) {
-    return cli.report(
-      cli.invalid("noodle", "--key needs the --level and the --seed from the foot of its sheet")
-    )
-  }
 
   seed = options.seed else Random.below(random_seeds)
   run(options, seed) catch e {

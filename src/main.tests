@@ -5,7 +5,7 @@ import ./classes { TightLevel, roster_of, unseeded }
 
 fn with_tool(scene: fn()) { scenarios.run(main, autostart: false, scene) }
 
-fn page(level: Level, seed: Int, side: Side, paper: Paper = :letter) -> Text {
+fn page(level: grade.Level, seed: Int, side: Side, paper: Paper = :letter) -> Text {
   picture.draw(maker.make(level, seed), seed, side, paper)
 }
 
