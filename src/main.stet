@@ -1,16 +1,17 @@
-// The command line. This is the only module that reaches outside the program.
+// Reads the command line and runs a command. Only this and commands/ reach outside the program.
 import cli
 import io
 import ./booklet
-import ./command_line { Options, PackOptions, Seed, SheetOptions }
+import ./command_line { Options, Seed }
+import ./commands/class
+import ./commands/pack
+import ./commands/sheet
 import ./grade { Grade }
 import ./maker
 import ./picture { Paper, Side }
 import ./roster
-import ./seating { ClassSeed }
+import ./seating
 import ./tangle { Tangle }
-
-const default_level = 3
 
 // A random seed is short enough to copy from the foot of a sheet.
 const random_seeds = 1_000_000
@@ -59,8 +60,8 @@ claim never uses picture.answer_line except [picture.draw, booklet.draw]
 
 spec fn was_named(puzzle: Tangle, seed: Int) -> Bool {
   any cli.read<Options>(_, _, _, _, _) returned options {
-    options.command is :sheet(sheet)
-      and sheet.level == Grade.of(puzzle).level()
+    options.command is :sheet(asked)
+      and asked.level == Grade.of(puzzle).level()
       and options.seed == seed
   }
 }
@@ -73,112 +74,17 @@ spec fn has_its_sheet(puzzle: Tangle, seed: Int) -> Bool {
 
 spec fn is_asked_for(options: Options, level: Int, seed: Int, side: Side, paper: Paper) -> Bool {
   paper == options.paper and (options.seed else seed) == seed and match options.command {
-    :sheet(sheet) => level == (sheet.level else 3) and (side is :key) == sheet.key
-    :pack(_, pack) => pack.from <= level <= pack.to
+    :sheet(asked) => level == (asked.level else 3) and (side is :key) == asked.key
+    :pack(_, asked) => asked.from <= level <= asked.to
     :class(_, _) => false  // Its pages are drawn by `booklet.draw`.
-  }
-}
-
-fn make_sheet(options: SheetOptions, seed: Seed, paper: Paper) {
-  side: Side = if options.key { :key } else { :sheet }
-  page = picture.draw(maker.make(options.level else default_level, seed), seed, side, paper)
-  io.save_or_print(options.out?.path(), add => add(page))
-}
-
-fn make_pack(folder: Path, options: PackOptions, seed: Seed, paper: Paper) {
-  // A print can block, fail or end the program, so no page is saved after one. And every page is
-  // saved, unless the folder, a page or a tangle couldn't be made.
-  claim before io.save(_, _, _) { io.printed() == [] }
-  claim io.save.calls.size == 2 * (options.to - options.from + 1)
-    or io.make_folders failed _
-    or io.save failed _
-    or maker.make failed _
-
-  // A level with no clear tangle stops the pack, and is the failure that's reported.
-  claim (fails maker.NoTangleFound(_)) == maker.make failed _
-
-  var list = ""
-  save_levels(folder, options, seed, paper, edit list) catch stopped {
-    // The failure to report is the one that stopped the pack. Unlike other prints, this one doesn't
-    // end the program if the pipe is closed.
-    io.write_stdout(list) catch _ {}
-    fail stopped
-  }
-
-  io.with_stdout(add => add(list))
-}
-
-// Adds a line to the list for each level that's saved whole.
-//
-// The seed is in each name, so a second pack in the same folder can't part a sheet from its key.
-fn save_levels(folder: Path, options: PackOptions, seed: Seed, paper: Paper, edit list: Text) {
-  io.make_folders(folder)
-  for level in options.from..=options.to {
-    puzzle = maker.make(level, seed)
-    for side in Side.all {
-      name = "{side.name}-{seed}-{level.zero_pad(2)}.svg"
-      io.save("{folder}/{name}", picture.draw(puzzle, seed, side, paper))
-    }
-
-    list.add("{picture.caption(puzzle, seed)}\n")
-  }
-}
-
-type UnreadableRoster { cause: io.Error }
-type UnsavedClass { name: Text, cause: io.Error }
-
-fn make_class(roster_file: Path, folder: Path, seed: ClassSeed, paper: Paper) {
-  // Nothing is made until every child has a puzzle, and nothing is printed until the file is saved.
-  claim before io.make_folders(_, _) { seating.deal returned _ }
-  claim before io.save(_, _, _) { seating.deal returned _ and io.printed() == [] }
-  claim io.printed() == [] or io.save returned _
-  claim never uses files except [files.read, io.make_folders, io.save]
-
-  // Dealing can take minutes. The given seeds are checked before it, and then the folder.
-  claim if fails seating.Clash(_) or fails seating.UnclearSeed(_) { seating.deal never called }
-  claim before check_folder(_) { seating.reserve returned _ }
-  claim before seating.deal(_, _) { check_folder returned _ }
-
-  contents = io.read(roster_file) catch cause { fail UnreadableRoster { cause } }
-  chart = seating.reserve(roster.parse(contents))
-
-  name = "class-{seed}.html"
-  check_folder(folder) catch cause { fail UnsavedClass { name, cause } }
-
-  handouts = seating.deal(chart, seed)
-  drawn = booklet.draw(handouts, "Follow Your Own Noodle, class {seed}", paper)
-
-  {
-    io.make_folders(folder)
-    io.save("{folder}/{name}", drawn.html)
-  } catch cause {
-    fail UnsavedClass { name, cause }
-  }
-
-  io.with_stdout(add => {
-    for handout in handouts {
-      add("{handout.child.name} · {picture.caption(handout.puzzle, handout.seed)}\n")
-    }
-
-    add("Saved {name}, {drawn.pages} pages\n")
-  })
-}
-
-// Fails as making the folder would, if something else is in its place or in that of one above it.
-fn check_folder(folder: Path) {
-  // This comes first, or a folder that another run has just made could pass for a broken link.
-  is_taken = io.exists(folder)
-  _ = io.Folder.open_to_read(folder) catch e {
-    is_broken_link = is_taken and e.reason is :missing | :invalid
-    if e.reason is :not_folder or is_broken_link { fail e }
   }
 }
 
 fn run(options: Options, seed: Seed) {
   match options.command {
-    :sheet(sheet) => make_sheet(sheet, seed, options.paper)
-    :pack(folder, pack) => make_pack(folder.path(), pack, seed, options.paper)
-    :class(file, folder) => make_class(file.path(), folder.path(), seed, options.paper)
+    :sheet(asked) => sheet.make(asked, seed, options.paper)
+    :pack(folder, asked) => pack.make(folder.path(), asked, seed, options.paper)
+    :class(file, folder) => class.make(file.path(), folder.path(), seed, options.paper)
   }
 }
 
@@ -210,9 +116,11 @@ fn main() -> u8 {
         1,
         "noodle: {pair.earlier} and {pair.later} can't both keep their seeds, or two neighbors would share an answer; take one seed off, as moving a child only sometimes helps",
       )
-      UnreadableRoster(unread) => io.report(2, "noodle: can't read the roster: {unread.cause}")
+      class.UnreadableRoster(unread) =>
+        io.report(2, "noodle: can't read the roster: {unread.cause}")
       roster.Invalid(reason) => io.report(2, "noodle: {reason}")
-      UnsavedClass(unsaved) => io.report(3, "noodle: can't save {unsaved.name}: {unsaved.cause}")
+      class.UnsavedClass(unsaved) =>
+        io.report(3, "noodle: can't save {unsaved.name}: {unsaved.cause}")
       io.Error(reason) => io.report(3, "noodle: {reason}")
     }
   }
