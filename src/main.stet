@@ -1,11 +1,11 @@
 // Reads the command line and runs a command. Only this and commands/ reach outside the program.
 import cli
-import io
 import ./booklet
 import ./command_line { Options, Seed }
 import ./commands/class
 import ./commands/pack
 import ./commands/sheet
+import ./failures
 import ./grade { Grade }
 import ./maker
 import ./picture { Paper, Side }
@@ -13,8 +13,36 @@ import ./roster
 import ./seating
 import ./tangle { Tangle }
 
+part specs/main
+
 // A random seed is short enough to copy from the foot of a sheet.
 const random_seeds = 1_000_000
+
+fn main() -> u8 {
+  // The exit code is 1 just when a class can't be dealt, or another command found no clear tangle.
+  // Only a class calls `reserve`, so `reserve never called` picks out the other commands. A class
+  // passes over its own seeds that give no clear tangle, and so can succeed after `make` has
+  // failed.
+  claim (result == 1)
+    == (seating.reserve failed _
+      or seating.deal failed _
+      or (seating.reserve never called and maker.make failed _))
+
+  options = cli.read<Options>("noodle") catch e { return cli.report(e) }
+
+  seed = options.seed else Random.below(random_seeds)
+  failures.report(seed, () => run(options, seed))
+}
+
+fn run(options: Options, seed: Seed) {
+  match options.command {
+    :sheet(asked) => sheet.make(asked, seed, options.paper)
+    :pack(folder, asked) => pack.make(folder.path(), asked, seed, options.paper)
+    :class(file, folder) => class.make(file.path(), folder.path(), seed, options.paper)
+  }
+}
+
+// The rules below are about the whole program, so they have to be in this file.
 
 // A page of `sheet` or `pack` is one that the command line asked for, and has no loner.
 claim before picture.draw(puzzle, seed, side, paper) {
@@ -57,73 +85,3 @@ claim never uses booklet.draw_small_keys except [booklet.draw]
 // No other code draws a tangle or its answers, so these rules cover every page.
 claim never uses picture.draw_tangle except [picture.draw, booklet.draw]
 claim never uses picture.answer_line except [picture.draw, booklet.draw]
-
-spec fn was_named(puzzle: Tangle, seed: Int) -> Bool {
-  any cli.read<Options>(_, _, _, _, _) returned options {
-    options.command is :sheet(asked)
-      and asked.level == Grade.of(puzzle).level()
-      and options.seed == seed
-  }
-}
-
-spec fn has_its_sheet(puzzle: Tangle, seed: Int) -> Bool {
-  any picture.draw(drawn, used, side, _) returned _ {
-    side is :sheet and used == seed and identical(drawn, puzzle)
-  }
-}
-
-spec fn is_asked_for(options: Options, level: Int, seed: Int, side: Side, paper: Paper) -> Bool {
-  paper == options.paper and (options.seed else seed) == seed and match options.command {
-    :sheet(asked) => level == (asked.level else 3) and (side is :key) == asked.key
-    :pack(_, asked) => asked.from <= level <= asked.to
-    :class(_, _) => false  // Its pages are drawn by `booklet.draw`.
-  }
-}
-
-fn run(options: Options, seed: Seed) {
-  match options.command {
-    :sheet(asked) => sheet.make(asked, seed, options.paper)
-    :pack(folder, asked) => pack.make(folder.path(), asked, seed, options.paper)
-    :class(file, folder) => class.make(file.path(), folder.path(), seed, options.paper)
-  }
-}
-
-fn main() -> u8 {
-  // The exit code is 1 just when a class can't be dealt, or another command found no clear tangle.
-  claim (result == 1)
-    == (seating.reserve failed _
-      or seating.deal failed _
-      or (seating.reserve never called and maker.make failed _))
-
-  options = cli.read<Options>("noodle") catch e { return cli.report(e) }
-
-  seed = options.seed else Random.below(random_seeds)
-  run(options, seed) catch e {
-    return match e {
-      maker.NoTangleFound(missing) => io.report(
-        1,
-        "noodle: seed {seed} gave no clear tangle at level {missing.level}; try another",
-      )
-      seating.OutOfSeeds(left_out) => io.report(
-        1,
-        "noodle: seed {seed} ran out of puzzles before {left_out.name} had one; try another",
-      )
-      seating.UnclearSeed(given) => io.report(
-        1,
-        "noodle: {given.name} can't have seed {given.seed}, which gives no clear tangle at level {given.level}",
-      )
-      seating.Clash(pair) => io.report(
-        1,
-        "noodle: {pair.earlier} and {pair.later} can't both keep their seeds, or two neighbors would share an answer; take one seed off, as moving a child only sometimes helps",
-      )
-      class.UnreadableRoster(unread) =>
-        io.report(2, "noodle: can't read the roster: {unread.cause}")
-      roster.Invalid(reason) => io.report(2, "noodle: {reason}")
-      class.UnsavedClass(unsaved) =>
-        io.report(3, "noodle: can't save {unsaved.name}: {unsaved.cause}")
-      io.Error(reason) => io.report(3, "noodle: {reason}")
-    }
-  }
-
-  0
-}
