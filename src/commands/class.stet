@@ -13,6 +13,8 @@ pub fn make(roster_file: Path, folder: Path, seed: ClassSeed, paper: Paper) {
   claim before io.make_folders(_, _) { seating.deal returned _ }
   claim before io.save(_, _, _) { seating.deal returned _ and io.printed() == [] }
   claim io.printed() == [] or io.save returned _
+
+  // Those are its only ways to change a file or a folder, so nothing gets around that order.
   claim never uses files except [files.read, io.make_folders, io.save]
 
   // Dealing can take minutes. The given seeds are checked before it, and then the folder.
@@ -47,7 +49,9 @@ pub fn make(roster_file: Path, folder: Path, seed: ClassSeed, paper: Paper) {
 
 // Fails as making the folder would, if something else is in its place or in that of one above it.
 fn check_folder(folder: Path) {
-  // This comes first, or a folder that another run has just made could pass for a broken link.
+  // A broken link is a path that exists but leads nowhere when it's opened. Keep the two calls in
+  // this order. If opening came first and found nothing, and another run then made the folder, it
+  // would be mistaken for a broken link.
   is_taken = io.exists(folder)
   _ = io.Folder.open_to_read(folder) catch e {
     is_broken_link = is_taken and e.reason is :missing | :invalid
