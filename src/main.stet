@@ -20,16 +20,14 @@ const random_seeds = 1_000_000
 
 fn main() -> u8 {
   // The exit code is 1 just when a class can't be dealt, or another command found no clear tangle.
-  // Only a class calls `reserve`, so `reserve never called` picks out the other commands. A class
-  // passes over its own seeds that give no clear tangle, and so can succeed after `make` has
-  // failed.
+  // Only a class calls `reserve`, so `reserve never called` stands for the other commands. That's
+  // needed because a class goes on to its next seed when `maker.make` fails, and may still succeed.
   claim (result == 1)
     == (seating.reserve failed _
       or seating.deal failed _
       or (seating.reserve never called and maker.make failed _))
 
   options = cli.read<Options>("noodle") catch e { return cli.report(e) }
-
   seed = options.seed else Random.below(random_seeds)
   failures.report(seed, () => run(options, seed))
 }
