@@ -206,6 +206,29 @@ test "a child can have the largest seed" with scenarios {
   })
 }
 
+test "children who aren't neighbors can have one seed, and names that are nearly alike"
+    with scenarios {
+  with_tool(() => {
+    expect class_list("Emma,02,007004\n \t\nemma,1\nJo  B,2,7004\n", "week --seed 7") == """
+      Emma · Level 2 of 10 · 4 crossings · 72 cm of noodle · score 92 · seed 7004
+      emma · Level 1 of 10 · 2 crossings · 49 cm of noodle · score 59 · seed 7001
+      Jo  B · Level 2 of 10 · 4 crossings · 72 cm of noodle · score 92 · seed 7004
+      Saved class-7.html, 4 pages
+      """
+  })
+}
+
+test "earlier children make way for one with a seed" with scenarios {
+  with_tool(() => {
+    expect class_list("Ada, 2\nCleo, 2\nBen, 2, 7008\n", "week --seed 7") == """
+      Ada · Level 2 of 10 · 3 crossings · 71 cm of noodle · score 86 · seed 7001
+      Cleo · Level 2 of 10 · 3 crossings · 72 cm of noodle · score 87 · seed 7007
+      Ben · Level 2 of 10 · 3 crossings · 71 cm of noodle · score 86 · seed 7008
+      Saved class-7.html, 4 pages
+      """
+  })
+}
+
 test "a child at level 5 can sit between two whose seeds would clash" with scenarios {
   set_time_limit(120s)
   with_tool(() => {
@@ -236,8 +259,9 @@ test "a class's seed can't be above 999999999, though a sheet's can" with scenar
 }
 
 test "a roster that can't be read exits with 2" with scenarios {
+  seed = each("", "--seed 7")
   with_tool(() => {
-    expect run_command("class kids.txt week") == CommandResult {
+    expect run_command("class kids.txt week {seed}") == CommandResult {
       exit_code: 2,
       stderr: "noodle: can't read the roster: \"kids.txt\": no such file or folder\n",
     }
@@ -258,6 +282,7 @@ test "a wrong roster exits with 2, and nothing is made or printed" with scenario
     ("Ada,2,7000\nBen,2,9223372036854775808\n", "line 2: {bad_seed}"),
     ("Ada,2,\nBen,2,7004,\n", "line 2: there are more than two commas, and a name can't have one"),
     ("\n", "the roster is empty"),
+    ("\n \n", "the roster is empty"),
   )
   with_tool(() => {
     expect run_class(contents, "week --seed 7")
@@ -320,11 +345,16 @@ test "doing as each refusal first advises leads to a saved class" (lines: [(Tigh
 
 test "a bad roster and a clash are both reported before a file in the folder's place"
     with scenarios {
-  (ending, exit_code, words) =
-    each(("Ben,1,7000\nCleo\n", 2, "line 40"), ("Ben,1,7000\n", 1, "Ada and Ben"))
+  slow_clash = "{roster_of(slow_children[..37])}Ada,1,7000\nBen,1,7000\n"
+  (contents, exit_code, words) = each<(Text, Int, Str)>(
+    ("{slow_clash}Cleo\n", 2, "line 40"),
+    (slow_clash, 1, "Ada and Ben"),
+    ("Cleo,1\nAda,2,7004\nBen,2,7004\n", 1, "Ada and Ben"),
+  )
   with_tool(() => {
-    outcome = run_class("{roster_of(slow_children[..37])}Ada,1,7000\n{ending}", "kids.txt --seed 7")
-    expect outcome.exit_code == exit_code and outcome.stderr.contains(words)
+    outcome = run_class(contents, "kids.txt --seed 7")
+    expect outcome.exit_code == exit_code and outcome.stdout == ""
+    expect outcome.stderr.contains(words)
   })
 }
 

@@ -24,8 +24,24 @@ test "a pack is on the paper that was asked for" with scenarios {
   })
 }
 
+test "a pack goes up to level 10 unless it's told otherwise" with scenarios {
+  set_time_limit(120s)
+  with_tool(() => {
+    expect run_command("pack term/week --seed 42 --from 10 --paper a4") == CommandResult {
+      stdout: "Level 10 of 10 · 30 crossings · 187 cm of noodle · score 337 · seed 42\n",
+    }
+  })
+}
+
 test "two packs can be made in one folder at the same time" with scenarios {
   with_tool(() => check_concurrent("pack week --to 1 --seed 1", "pack week --to 1 --seed 2"))
+}
+
+test "a pack's first level can't be above its last" with scenarios {
+  with_tool(() => {
+    expect run_command("pack week --seed 7 --from 3 --to 2")
+      == CommandResult { exit_code: 2, stderr: "noodle: --from is above --to (see --help)\n" }
+  })
 }
 
 test "a pack exits with 3 if its folder or one of its pages can't be saved" with scenarios {

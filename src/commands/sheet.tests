@@ -41,8 +41,11 @@ test "a key is refused without both the level and the seed of its sheet" with sc
 }
 
 test "a file that can't be saved exits with 3" with scenarios {
+  seed = each("", "--seed 7")
   with_tool(() => {
-    expect run_command("sheet --level 1 -o none/a.svg")
-      == CommandResult { exit_code: 3, stderr: "noodle: \"none/a.svg\": no such file or folder\n" }
+    expect run_command("sheet --level 1 {seed} -o none/sheet.svg") == CommandResult {
+      exit_code: 3,
+      stderr: "noodle: \"none/sheet.svg\": no such file or folder\n",
+    }
   })
 }
